@@ -1,0 +1,40 @@
+// What an errand asks of a roll, and how likely the dice are to give it.
+import ./dice { Color, Dice }
+
+pub type Goal = at_least(Int) | at_most(Int)
+
+pub fn Goal.is_met(self, total: Int) -> Bool {
+  match self {
+    :at_least(lowest) => total >= lowest
+    :at_most(highest) => total <= highest
+  }
+}
+
+// Of `throws` equally likely throws, `wins` meet the goal.
+pub data Odds { wins: Size, throws: Size } where wins <= throws and throws >= 1
+
+pub fn Odds.of_goal(goal: Goal, dice: Dice, hand: [Color]) -> Odds {
+  claim result.throws == dice.throws(hand).size
+  claim result.wins == dice.throws(hand).count(throw => goal.is_met(throw.total()))
+
+  throws = dice.throws(hand)
+  Odds { wins: throws.count(throw => goal.is_met(throw.total())), throws: throws.size }
+}
+
+// The nearest whole percent, except that 0 and 100 are kept for what's certain.
+pub fn Odds.percent(self) -> Int {
+  claim (result == 0) == (@wins == 0) and (result == 100) == (@wins == @throws)
+  claim (result * @throws - 100 * @wins).abs() < @throws
+  claim if 1 < result < 99 { 2 * (result * @throws - 100 * @wins).abs() <= @throws }
+
+  if @wins == 0 { return 0 }
+  if @wins == @throws { return 100 }
+  ((200 * @wins + @throws) / (2 * @throws)).clamp(1, 99)
+}
+
+// Nobody loses a roll that was shown as 100%, or wins one that was shown as 0%.
+pub proof fn certainty_is_honest(goal: Goal, dice: Dice, hand: [Color]) {
+  spec shown = Odds.of_goal(goal, dice, hand).percent()
+  claim (shown == 100) == every throw in dice.throws(hand) { goal.is_met(throw.total()) }
+  claim (shown == 0) == every throw in dice.throws(hand) { not goal.is_met(throw.total()) }
+}
