@@ -1,5 +1,6 @@
-import ./dice { Dice }
+import ./dice { Dice, Throw }
 import ./die { Die, Face, all_faces }
+import ./week { Week }
 
 // A die that has just these faces left.
 pub fn die_with(left: [Face]) -> Die {
@@ -13,4 +14,14 @@ pub fn die_with(left: [Face]) -> Die {
 
 pub fn dice_with(cherry: [Face], pear: [Face], plum: [Face]) -> Dice {
   Dice { cherry: die_with(cherry), pear: die_with(pear), plum: die_with(plum) }
+}
+
+// Plays each throw on the trifle that's on offer.
+pub fn potter(edit week: Week, throws: [Throw]) {
+  for throw in throws { week.play(week.pastimes()[0], throw) }
+}
+
+// Passes some turns on trifles, rolling Plum's lowest face each time.
+pub fn idle(edit week: Week, turns: Int) {
+  for _ in 0..turns { potter(edit week, [Throw { plum: week.dice.plum.left[0] }]) }
 }
