@@ -1,0 +1,53 @@
+// The game only works if draining the dice pays, so two plain players each try a hundred weeks.
+import random
+import ./dice { Color }
+import ./errands { Errand }
+import ./week { Week }
+
+type Player = hasty | sulker
+
+// Does whatever is most urgent at once, with all three dice.
+fn hasty_choice(week: Week) -> (Errand, List<Color>) {
+  (week.open_appointments().first()?.errand else week.pastimes()[0], Color.all)
+}
+
+fn average(week: Week, color: Color) -> F64 {
+  left = week.dice.die(color).left
+  F64(left.sum()) / F64(left.size)
+}
+
+// Drains the poor dice on small things, and holds the good ones for a good chance or a deadline.
+fn sulker_choice(week: Week) -> (Errand, List<Color>) {
+  var poor = Color.all.filter(color => average(week, color) < 4.2)
+  if poor.is_empty() {
+    poor.push(Color.all.min_by(color => average(week, color)) else :cherry)
+  }
+
+  for it in week.open_appointments() {
+    if it.due == week.turn() { return (it.errand, Color.all) }
+    hand: List<Color> = if it.errand.kind == :big { Color.all } else { poor }
+    if week.odds(it.errand, hand).percent() >= 70 { return (it.errand, hand) }
+  }
+
+  (week.pastimes().max_by(errand => week.odds(errand, poor).wins) else panic("no pastime"), poor)
+}
+
+fn final_cloud(player: Player, number: Int) -> Int {
+  var week = Week(number), rng = random.new(-number)
+  while not week.is_over() {
+    (errand, hand) = if player == :hasty { hasty_choice(week) } else { sulker_choice(week) }
+    week.play(errand, rng.choice(week.dice.throws(hand)) else panic("no throw"))
+  }
+
+  week.cloud()
+}
+
+test "wasting bad rolls on trifles leaves a much smaller cloud than rushing in" {
+  var hasty = 0, sulker = 0
+  for number in 1..=100 {
+    hasty += final_cloud(:hasty, number)
+    sulker += final_cloud(:sulker, number)
+  }
+
+  expect hasty / 100 > 65 and sulker / 100 < 40
+}

@@ -1,0 +1,69 @@
+// Looks ahead to the week's deadlines, and works out which dice can't refill before them.
+import ./agenda { Appointment }
+import ./dice { Color }
+import ./die { Die }
+import ./week { Week }
+
+// A turn rolls a die at most once, and the appointment itself takes a turn. So these are the turns
+// on which a die can be drained before it.
+pub fn spare_turns(week: Week, appointment: Appointment) -> Int { appointment.due - week.turn() }
+
+// A die is full at the end of each round of six rolls.
+spec fn is_full_after(die: Die, more_rolls: Int) -> Bool { (die.rolls.size + more_rolls) % 6 == 0 }
+
+// Whether the die can't reach a refill. One that's full already has none to wait for.
+pub fn is_stuck(die: Die, spare: Int) -> Bool {
+  claim result == every rolls in 0..=max(spare, 0) { not is_full_after(die, rolls) }
+
+  prove is_full_after(die, die.left.size) and is_full_after(die, 0) == die.is_full()
+  not die.is_full() and die.left.size > spare
+}
+
+// `stuck` has the dice that can't refill before the appointment is due.
+pub data Warning { appointment: Appointment, stuck: List<Color> }
+
+pub fn warnings(week: Week) -> List<Warning> {
+  claim every appointment in week.open_appointments() {
+    every color: Color {
+      is_stuck(week.dice.die(color), appointment.due - week.turn())
+        == result.any(it => it.appointment == appointment and it.stuck.has(color))
+    }
+  }
+
+  claim every it in result {
+    week.open_appointments().has(it.appointment) and it.stuck.size > 0
+  }
+
+  week.open_appointments()
+    .map(appointment => Warning {
+      appointment,
+      stuck: stuck_dice(week, spare_turns(week, appointment)),
+    })
+    .filter(warning => not warning.stuck.is_empty())
+}
+
+fn stuck_dice(week: Week, spare: Int) -> List<Color> {
+  claim every color: Color { result.has(color) == is_stuck(week.dice.die(color), spare) }
+
+  Color.all.filter(color => is_stuck(week.dice.die(color), spare))
+}
+
+// Nobody gives up on a refill that they could have had. However the week goes on from `now`, a die
+// that was warned about isn't full on any turn up to the deadline.
+pub proof fn no_false_alarms(now: Week, later: Week, warning: Warning, color: Color) {
+  require warnings(now).has(warning) and warning.stuck.has(color)
+  require now.turn() <= later.turn() <= warning.appointment.due
+  require later.diary[..now.turn()] == now.diary
+  claim not later.dice.die(color).is_full()
+}
+
+pub type Status = upcoming | open | won(turn: Int) | lost(turn: Int) | missed
+
+pub fn status(week: Week, appointment: Appointment) -> Status {
+  if week.diary.find_where(entry => entry.errand == appointment.errand) is some(turn) {
+    return if week.diary[turn].is_won() { :won(turn) } else { :lost(turn) }
+  }
+
+  if week.turn() < appointment.opens { return :upcoming }
+  if week.turn() <= appointment.due { :open } else { :missed }
+}

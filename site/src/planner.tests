@@ -1,0 +1,51 @@
+import ./dice { Throw }
+import ./helpers { idle, potter }
+
+fn summary(week: Week) -> List<Text> {
+  warnings(week)
+    .map(it => "{it.appointment.errand.name}: {it.stuck.map(color => color.name).join(" ")}")
+}
+
+// In the first week, the dentist is due on turn 4 and the interview on turn 6.
+test "a die is warned about once it has more faces than there are spare turns" {
+  var week = Week(1)
+  expect summary(week) == []
+  potter(edit week, [Throw { cherry: 1, pear: 1 }])
+  expect summary(week) == ["dentist: cherry pear"]
+  potter(edit week, [Throw { cherry: 2 }])
+  expect summary(week) == ["dentist: cherry pear", "interview: pear"]
+  week.play(:dentist, Throw { cherry: 3 })
+  expect summary(week) == ["interview: pear"]
+}
+
+test "a die with no warning does refill in time, if it's rolled on every turn" (
+  number: Int,
+  hands: List<u8>,
+) {
+  var week = Week(number)
+  for hand in hands[..min(hands.size, 27)] {
+    potter(edit week, [week.dice.throws(Color.all[..1 + hand % 3])[0]])
+  }
+
+  // This covers the appointments that haven't opened yet too, which never have a warning.
+  for appointment in week.agenda.appointments.filter(it => it.due >= week.turn()) {
+    for color in Color.all {
+      var trial = copy week
+      while not trial.dice.die(color).is_full() and trial.turn() < appointment.due {
+        potter(edit trial, [trial.dice.throws([color])[0]])
+      }
+
+      is_warned = warnings(week).any(it => it.appointment == appointment and it.stuck.has(color))
+      expect is_warned == not trial.dice.die(color).is_full()
+    }
+  }
+}
+
+test "each appointment has its status" {
+  var week = Week(1)
+  week.play(:interview, Throw { cherry: 6, pear: 6, plum: 6 })
+  idle(edit week, 4)
+  week.play(:bookcase, Throw { cherry: 1 })
+  expect week.agenda.appointments[..5].map(it => status(week, it))
+    == [:missed, :won(0), :lost(5), :open, :upcoming]
+}
