@@ -1,0 +1,55 @@
+// The three dice, with the faces that each has left.
+import icons { Icon }
+import ./dice { Color }
+import ./die { Die, Flavor, all_faces }
+import ./die_face { DieFace }
+import ./game
+
+pub view DiceTray() {
+  <section class="tray" aria-labelledby="dice-title">
+    <h2 id="dice-title" class="step"><span class="step-number">"2"</span>"Pick your dice"</h2>
+    for color in Color.all {
+      <DieTile color={color} die={game.week.dice.die(color)}/>
+    }
+  </section>
+}
+
+table advice(flavor: Flavor) -> Str {
+  :fresh => "Full"
+  :sour  => "Sour: drain it"
+  :even  => "So-so"
+  :sweet => "Sweet: save it"
+}
+
+view DieTile(color: Color, die: Die) {
+  live is_held = game.hand.has(color)
+  live flavor = die.flavor()
+
+  <button
+    id="die-{color.name}"
+    class="plain tile die"
+    class.cherry={color == :cherry}
+    class.pear={color == :pear}
+    class.plum={color == :plum}
+    aria-pressed={@is_held}
+    on.click={game.toggle(color)}
+  >
+    <span class="tick">
+      if @is_held { <Icon name={icons.check}/> }
+    </span>
+    <span class="name">
+      <strong>{color.label}</strong>
+      <span class="tag" class.good={@flavor == :sweet} class.bad={@flavor == :sour}>
+        {advice(@flavor)}
+      </span>
+      if not die.is_full() {
+        <span class="refill">"Refills in {die.left.size.with_noun("roll", "rolls")}"</span>
+      }
+    </span>
+    <span class="faces">
+      for face in all_faces {
+        <DieFace face={face} is_spent={not die.left.has(face)}/>
+      }
+    </span>
+  </button>
+}

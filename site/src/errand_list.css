@@ -1,0 +1,14 @@
+.errands { display: grid; gap: 0.5rem; outline: none }
+h3 { margin-top: 0.2rem; color: var(--faint-ink); font: italic 0.95rem var(--font-story) }
+
+.errand { display: flex; align-items: center; gap: 0.55rem; min-height: 3.7rem; padding: 0.3rem 0.65rem }
+.errand[aria-pressed="true"] { background: var(--sunlight) }
+.about { flex: 1; display: grid; gap: 0.1rem }
+.heading { display: flex; flex-wrap: wrap; align-items: baseline; gap: 0 0.4rem }
+.big .title { font-size: 1.1rem; font-weight: 800 }
+.terms { color: var(--faint-ink); font-size: 0.78rem; line-height: 1.25 }
+.terms b { color: var(--ink) }
+
+.odds { display: grid; justify-items: end; min-width: 3.8rem; line-height: 1.15 }
+.chance { font-size: 1.35rem; font-weight: 800; font-variant-numeric: tabular-nums }
+.all-three { color: var(--faint-ink); font-size: 0.75rem; white-space: nowrap }

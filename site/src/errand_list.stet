@@ -1,0 +1,61 @@
+// The errands that are on offer, each with its stakes and its chance.
+import ./calendar { Turn, turn_name }
+import ./dice { Color }
+import ./errands { Errand }
+import ./game
+import ./words { goal_text }
+
+pub view ErrandList() {
+  <section class="errands" aria-labelledby="errands-title" tabindex="-1">
+    <h2 id="errands-title" class="step"><span class="step-number">"1"</span>"Pick an errand"</h2>
+    for appointment in game.week.open_appointments() {
+      <ErrandTile errand={appointment.errand} due={appointment.due}/>
+    }
+    <h3>"Or waste some bad rolls"</h3>
+    for errand in game.week.pastimes() {
+      <ErrandTile errand={errand} due={none}/>
+    }
+  </section>
+}
+
+view ErrandTile(errand: Errand, due: Turn?) {
+  <button
+    id="errand-{errand.name}"
+    class="plain tile errand"
+    class.big={errand.kind == :big}
+    aria-pressed={game.errand == errand}
+    on.click={game.choose(errand)}
+  >
+    <span class="about">
+      <span class="heading">
+        <strong class="title">{errand.title}</strong>
+        if due is some(turn) { <Deadline due={turn}/> }
+      </span>
+      <span class="terms">
+        <b>"Roll {goal_text(errand.goal)}. "</b>
+        "Cloud −{errand.kind.reward}, or +{errand.kind.risk} if it flops."
+      </span>
+    </span>
+    <Chance errand={errand} shows_all_three={due is not none}/>
+  </button>
+}
+
+view Deadline(due: Turn) {
+  live turns = due - game.week.turn() + 1
+
+  <span class="tag" class.bad={@turns <= 2} data-tip="Due {turn_name(due)}">
+    if @turns == 1 { "Last chance" } else { "{@turns} turns left" }
+  </span>
+}
+
+// While dice are being saved for an appointment, what matters is its chance with all three.
+view Chance(errand: Errand, shows_all_three: Bool) {
+  <span class="odds">
+    <strong class="chance">
+      if game.hand.is_empty() { "–" } else { "{game.week.odds(errand, game.hand).percent()}%" }
+    </strong>
+    if shows_all_three and game.hand.size < 3 {
+      <span class="all-three">"all 3: {game.week.odds(errand, Color.all).percent()}%"</span>
+    }
+  </span>
+}

@@ -1,0 +1,31 @@
+// The week that's being played, and what the player has picked for this turn.
+import ./dice { Color }
+import ./errands { Errand }
+import ./week { Week }
+
+pub var week = Week(1)
+
+// The dice stay in the hand from turn to turn, but the errand has to be picked each time.
+pub var hand: List<Color> = Color.all
+var choice: Errand? = none
+
+// A new week starts with its first trifle picked, so that there's something to roll for at once.
+pub live errand: Errand? = if @choice is none and @week.turn() == 0 {
+  @week.pastimes()[0]
+} else {
+  @choice
+}
+
+pub fn choose(errand: Errand) { @choice = errand }
+
+pub fn toggle(color: Color) {
+  @hand = Color.all.filter(other => @hand.has(other) != (other == color))
+}
+
+pub fn roll() {
+  chosen = @errand else return
+  if @hand.is_empty() { return }
+  throws = @week.dice.throws(@hand)
+  @week.play(chosen, throws[Random.below(throws.size)])
+  @choice = none
+}

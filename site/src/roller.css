@@ -1,0 +1,33 @@
+.roller { display: grid; gap: 0.4rem }
+
+#roll {
+  justify-content: center;
+  padding: 0.65rem;
+  background: var(--raincoat);
+  box-shadow: 4px 4px 0 var(--ink);
+  font-size: 1.15rem;
+  font-weight: 800;
+  text-align: center;
+}
+
+#roll:active { translate: 3px 3px; box-shadow: 1px 1px 0 var(--ink) }
+
+#roll:disabled {
+  border-style: dashed;
+  color: var(--faint-ink);
+  background: transparent;
+  box-shadow: none;
+  opacity: 1;
+  cursor: default;
+}
+
+.forecast { font-size: 0.88rem; text-align: center }
+
+.caution {
+  padding: 0.25rem 0.6rem;
+  border-radius: 6px;
+  color: var(--bad);
+  background: var(--bad-wash);
+  font-size: 0.85rem;
+  font-weight: 700;
+}

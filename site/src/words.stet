@@ -1,0 +1,9 @@
+// Phrases that several views share.
+import ./odds { Goal }
+
+pub fn goal_text(goal: Goal) -> Text {
+  match goal {
+    :at_least(lowest) => "{lowest} or more"
+    :at_most(highest) => "{highest} or less"
+  }
+}
