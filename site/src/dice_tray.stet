@@ -15,10 +15,10 @@ pub view DiceTray() {
 }
 
 table advice(flavor: Flavor) -> Str {
-  :fresh => "Full"
-  :sour  => "Sour: drain it"
-  :even  => "So-so"
-  :sweet => "Sweet: save it"
+  :fresh    => "Full"
+  :sour     => "Sour: drain it"
+  :middling => "So-so"
+  :sweet    => "Sweet: save it"
 }
 
 view DieTile(color: Color, die: Die) {

@@ -43,12 +43,12 @@ pub fn Die.spend(edit self, face: Face) {
   if @left.is_empty() { @left = all_faces }
 }
 
-// How the faces that are left compare with those of an ordinary die, which average three and a
-// half.
-pub type Flavor = fresh | sour | even | sweet
+// An ordinary die averages three and a half. A sour one is worse than that, and a sweet one
+// averages at least four, which is about where saving it beats rolling on.
+pub type Flavor = fresh | sour | middling | sweet
 
 pub fn Die.flavor(self) -> Flavor {
   if @is_full() { return :fresh }
-  surplus = 2 * @left.sum() - 7 * @left.size
-  if surplus < 0 { :sour } else if surplus > 0 { :sweet } else { :even }
+  if 2 * @left.sum() < 7 * @left.size { return :sour }
+  if @left.sum() >= 4 * @left.size { :sweet } else { :middling }
 }

@@ -22,7 +22,8 @@ test "every round of six shows all six faces" (picks: [u8; 18]) {
 
 test "a die is sweet once its low faces have gone, and sour once its high ones have" {
   expect after([]).flavor() == :fresh
-  expect after([3]).flavor() == :sweet
+  expect after([1]).flavor() == :sweet
+  expect after([2]).flavor() == :middling
   expect after([4]).flavor() == :sour
-  expect after([1, 6]).flavor() == :even
+  expect after([1, 6]).flavor() == :middling
 }
