@@ -1,5 +1,6 @@
 import test_tabs { css, open_tab }
-import ./page_helpers { faces_left, roll }
+import ./helpers { tuesday_morning }
+import ./page_helpers { faces_left, open_week, roll }
 
 with test_tabs
 
@@ -42,4 +43,30 @@ test "a die loses a face with each roll and refills on the sixth, while the othe
     roll(tab)
     expect faces_left(tab, :cherry).size == expected and faces_left(tab, :pear).size == 6
   }
+}
+
+test "every chance is counted from just the faces that are drawn" {
+  tab = open_week(tuesday_morning())
+  tab.click(css("#die-plum"))
+  expect faces_left(tab, :cherry) == [5, 6] and faces_left(tab, :pear) == [1, 2, 6]
+  expect tab.texts(css(".die .tag")) == ["Sweet: save it", "Sour: drain it", "Full"]
+  expect tab.texts(css(".refill")) == ["Refills in 2 rolls", "Refills in 3 rolls"]
+
+  // The totals are 6, 7, 7, 8, 11 and 12. The goals are 8, 13, 10, 12 and 3 or more, and 6 or less.
+  expect tab.texts(css(".chance")) == ["50%", "0%", "33%", "17%", "100%", "17%"]
+
+  // Plum then takes those totals to 13 in 0, 1, 1, 2, 5 and 6 ways, which is 15 of 36.
+  expect tab.texts(css("#errand-interview .all-three")) == ["all 3: 42%"]
+}
+
+test "a roll that would miss a deadline says so first" {
+  tab = open_week(tuesday_morning())
+  expect tab.texts(css("#errand-dentist .tag")) == ["Last chance"]
+  tab.click(css("#errand-dentist"))
+  expect tab.count(css(".caution")) == 0
+  tab.click(css("#errand-fern"))
+  expect tab.texts(css(".caution"))
+    == ["You'd miss “See the dentist”, and the cloud would grow by 4."]
+  roll(tab)
+  expect tab.count(css("#errand-dentist")) == 0
 }

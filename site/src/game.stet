@@ -1,9 +1,12 @@
 // The week that's being played, and what the player has picked for this turn.
+import storage
 import ./dice { Color }
 import ./errands { Errand }
-import ./week { Week }
+import ./saved_game { SavedGame }
 
-pub var week = Week(1)
+live store = storage.slot("use-up-the-bad-luck", SavedGame {}, on.outside_change: @choice = none)
+
+pub live week = @store.value.week
 
 // The dice stay in the hand from turn to turn, but the errand has to be picked each time.
 pub var hand: List<Color> = Color.all
@@ -26,6 +29,11 @@ pub fn roll() {
   chosen = @errand else return
   if @hand.is_empty() { return }
   throws = @week.dice.throws(@hand)
-  @week.play(chosen, throws[Random.below(throws.size)])
+  throw = throws[Random.below(throws.size)]
+  seen = copy @week
+
+  // If another tab has played meanwhile, the chance that was shown no longer holds, so nothing is
+  // rolled.
+  @store.change(saved => if saved.week == seen { saved.week.play(chosen, throw) })
   @choice = none
 }

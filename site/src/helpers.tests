@@ -25,3 +25,14 @@ pub fn potter(edit week: Week, throws: [Throw]) {
 pub fn idle(edit week: Week, turns: Int) {
   for _ in 0..turns { potter(edit week, [Throw { plum: week.dice.plum.left[0] }]) }
 }
+
+// Tuesday morning of the first week, when the dentist is due. Cherry has 5 and 6 left, Pear has 1,
+// 2 and 6, and Plum is full.
+pub fn tuesday_morning() -> Week {
+  var week = Week(1)
+  week.play(:toast, Throw { cherry: 1, pear: 3 })
+  week.play(:chess, Throw { cherry: 2, pear: 4 })
+  week.play(:record, Throw { cherry: 3 })
+  week.play(:crossword, Throw { cherry: 4, pear: 5 })
+  week
+}

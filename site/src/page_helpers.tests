@@ -1,6 +1,19 @@
-import test_tabs { BrowserTab, css }
+import json
+import test_tabs { BrowserTab, css, open_tab }
 import ./dice { Color }
 import ./die { Face, all_faces }
+import ./saved_game { SavedGame }
+import ./week { Week }
+
+pub const storage_key = "use-up-the-bad-luck"
+
+// Opens the page partway through a week.
+pub fn open_week(week: Week) -> BrowserTab {
+  tab = open_tab("/")
+  tab.store(:local, storage_key, json.encode(SavedGame { week }))
+  tab.reload()
+  tab
+}
 
 pub fn roll(tab: BrowserTab) { tab.click(css("#roll")) }
 

@@ -1,0 +1,49 @@
+import test_tabs { css, open_tab }
+import ./helpers { tuesday_morning }
+import ./page_helpers { faces_left, roll, storage_key }
+
+test "a week reads back as it was saved" {
+  saved = SavedGame { week: tuesday_morning() }
+  expect json.try_decode<SavedGame>(json.encode(saved)) == saved
+}
+
+test "a save in which a face repeats isn't loaded" {
+  text = `{"week":1,"moves":[{"errand":"toast","throw":{"pear":6}},{"errand":"chess","throw":{"pear":5}}]}`
+  expect json.try_decode<SavedGame>(text) is not none
+  expect json.try_decode<SavedGame>(text.replace("5", "6")) is none
+}
+
+test "a reload doesn't take back a roll" with test_tabs {
+  tab = open_tab("/")
+  tab.click(css("#roll"))
+  tab.reload()
+  expect faces_left(tab, :cherry).size == 5
+}
+
+test "a damaged save gives a new week that can be played" with test_tabs {
+  tab = open_tab("/")
+  tab.store(:local, storage_key, `{"week":1,"moves":[{"err`)
+  tab.reload()
+  roll(tab)
+  expect faces_left(tab, :cherry).size == 5
+}
+
+test "the game goes on when the browser has no room to save it" with test_tabs {
+  tab = open_tab("/")
+  tab.set_storage_full(true)
+  roll(tab)
+  expect faces_left(tab, :cherry).size == 5
+}
+
+test "two tabs share one week, and an errand that one has done isn't left picked in the other"
+    with test_tabs {
+  first = open_tab("/")
+  second = open_tab("/")
+  for tab in [first, second] { tab.click(css("#errand-interview")) }
+  roll(first)
+  expect second.is_disabled("Pick an errand")
+  second.click(css("#errand-toast"))
+  roll(second)
+  expect faces_left(first, :plum).size == 4
+    and faces_left(first, :plum) == faces_left(second, :plum)
+}
