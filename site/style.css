@@ -24,7 +24,10 @@
   --font-story: Georgia, "Liberation Serif", serif;
 }
 
+html { background: var(--paper) }
+
 body {
+  min-height: 100dvh;
   color: var(--ink);
   background: radial-gradient(#eadfc2 1px, transparent 1.3px) 0 0 / 12px 12px, var(--paper);
 }

@@ -2,11 +2,13 @@ import widgets/tooltips
 import ./dice_tray { DiceTray }
 import ./errand_list { ErrandList }
 import ./game
+import ./planner_view { Planner }
 import ./roller { Roller }
 
 view Page() {
   <main>
     <h1>"Use Up the Bad Luck"</h1>
+    <Planner/>
     <div class="board">
       <p>"Cloud: {game.week.cloud()}%"</p>
       if not game.week.is_over() {

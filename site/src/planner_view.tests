@@ -1,0 +1,47 @@
+import test_tabs { css, open_tab }
+import ./dice { Throw }
+import ./helpers { idle, tuesday_morning }
+import ./page_helpers { open_week, roll }
+
+with test_tabs
+
+test "the planner names each die that can't refill before each deadline" {
+  tab = open_week(tuesday_morning())
+  expect tab.is_visible("Too few turns to reach a refill")
+  expect tab.texts(css(".shortfall > :first-child"))
+    == ["Dentist: 0 turns to spare.", "Interview: 2 turns to spare."]
+  expect tab.texts(css(".shortfall:nth-child(1) .tag")) == ["Cherry needs 2", "Pear needs 3"]
+  expect tab.texts(css(".shortfall:nth-child(2) .tag")) == ["Pear needs 3"]
+  expect tab.texts(css(".shortfall .bad")) == ["Pear needs 3", "Pear needs 3"]
+}
+
+test "full dice get no warning, and a roll can bring one on" {
+  tab = open_tab("/")
+  expect tab.is_visible("No refill is out of reach")
+  roll(tab)
+  expect tab.texts(css(".shortfall > :first-child")) == ["Dentist: 3 turns to spare."]
+  expect tab.count(css(".shortfall .tag")) == 3
+}
+
+test "the timeline shows how each appointment stands" {
+  var week = tuesday_morning()
+  week.play(:interview, Throw { cherry: 6, pear: 6, plum: 1 })
+  week.play(:bookcase, Throw { pear: 1 })
+  tab = open_week(week)
+  expect tab.texts(css(".today")) == ["Tue"]
+  expect tab.texts(css("[data-status='missed']")) == ["Dentist"]
+  expect tab.texts(css("[data-status='went well']")) == ["Interview"]
+  expect tab.texts(css("[data-status='flopped']")) == ["Shelves"]
+  expect tab.attribute(css("[data-status='open']"), "data-tip")
+    == "Wedding speech, open. Roll 12 or more, from Tuesday morning to Thursday afternoon."
+}
+
+test "on the turn that an errand is due, the marker is over the end of its bar" {
+  var week = tuesday_morning()
+  idle(edit week, 6)
+  tab = open_week(week)
+  bar = tab.bounding_box(css(".bar", text: "Shelves"))
+  now = tab.bounding_box(css(".now"))
+  expect (bar.x + bar.width - now.x - now.width).abs() < 3.0
+  expect (bar.width - 7.0 * now.width).abs() < 5.0
+}
