@@ -1,4 +1,5 @@
 @import "stet/look";
+@import "./comic.css";
 
 @palette { color: #3f4f8f; gray: warm }
 

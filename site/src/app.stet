@@ -4,13 +4,14 @@ import ./errand_list { ErrandList }
 import ./game
 import ./planner_view { Planner }
 import ./roller { Roller }
+import ./stage { Stage }
 
 view Page() {
   <main>
     <h1>"Use Up the Bad Luck"</h1>
     <Planner/>
     <div class="board">
-      <p>"Cloud: {game.week.cloud()}%"</p>
+      <Stage/>
       if not game.week.is_over() {
         <ErrandList/>
         <div class="throwing"><DiceTray/><Roller/></div>
