@@ -38,9 +38,9 @@ h2 { font-size: 1.05rem; font-weight: 800 }
 :focus-visible { outline: 3px solid #2f5fe0; outline-offset: 2px }
 
 /* Whatever belongs to a die takes its colors from these. */
-.cherry { --die: #d93a47; --die-wash: #ffe1de }
-.pear { --die: #4c8a22; --die-wash: #e6f4cd }
-.plum { --die: #8250c4; --die-wash: #ecdffb }
+[data-die="cherry"] { --die: #d93a47; --die-wash: #ffe1de }
+[data-die="pear"] { --die: #4c8a22; --die-wash: #e6f4cd }
+[data-die="plum"] { --die: #8250c4; --die-wash: #ecdffb }
 
 .step { display: flex; align-items: center; gap: 0.45rem }
 

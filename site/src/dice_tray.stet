@@ -28,9 +28,7 @@ view DieTile(color: Color, die: Die) {
   <button
     id="die-{color.name}"
     class="plain tile die"
-    class.cherry={color == :cherry}
-    class.pear={color == :pear}
-    class.plum={color == :plum}
+    data-die={color.name}
     aria-pressed={@is_held}
     on.click={game.toggle(color)}
   >

@@ -21,6 +21,8 @@
   rotate: -2deg;
 }
 
+.stage :global(figcaption) { min-height: 5.9rem }
+
 .meter { display: flex; align-items: center; gap: 0.7rem; padding: 0.5rem 0.8rem; border-top: var(--outline) }
 .meter strong { min-width: 6.2rem; font-size: 1.05rem; font-weight: 800 }
 .gauge { flex: 1; height: 1rem; border: var(--outline); border-radius: 1rem; background: var(--raincoat); overflow: hidden }

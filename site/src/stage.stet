@@ -1,30 +1,20 @@
 // The large panel, which shows the errand that's been picked, or else how the last one went.
-import ./art/panel { Panel }
-import ./art/sulker { Outcome }
-import ./calendar { hour_of, turn_name }
+import ./calendar { turn_name }
+import ./frame { Frame, PastFrame }
 import ./game
 import ./week { starting_cloud }
 
 pub view Stage() {
-  live is_looking_back = game.errand is none
-  live turn = if @is_looking_back { game.week.turn() - 1 } else { game.week.turn() }
-  live outcome: Outcome = if not @is_looking_back {
-    :pending
-  } else if game.week.diary[@turn].is_won() {
-    :won
-  } else {
-    :lost
-  }
+  live turn = game.week.turn()
 
   <section id="stage" class="stage" aria-label="Now">
-    <p class="when">{turn_name(@turn)}</p>
-    <Panel
-      place={:kitchen}
-      hour={hour_of(@turn)}
-      outcome={@outcome}
-      cloud={game.week.cloud()}
-      label="You and your cloud"
-    ></Panel>
+    if game.errand is some(errand) {
+      <p class="when">{turn_name(@turn)}</p>
+      <Frame errand={errand} turn={@turn} outcome={:pending} cloud={game.week.cloud()}></Frame>
+    } else {
+      <p class="when">{turn_name(@turn - 1)}</p>
+      <PastFrame week={game.week} turn={@turn - 1}/>
+    }
     <CloudMeter size={game.week.cloud()}/>
   </section>
 }

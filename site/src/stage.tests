@@ -1,5 +1,6 @@
 import test_tabs { css, open_tab }
 import ./dice { Throw }
+import ./helpers { tuesday_morning }
 import ./page_helpers { open_week }
 import ./week { Week }
 
@@ -23,4 +24,17 @@ test "the stage shows the last roll until the next errand is picked" {
   tab.click(css("#errand-toast"))
   expect tab.texts(css(".when")) == ["Monday lunchtime"]
   expect tab.attribute(css("#stage .sulker"), "data-outcome") == "pending"
+}
+
+test "the stage reads out the dice, the total, the chance and what it did to the cloud" {
+  var week = tuesday_morning()
+  week.play(:interview, Throw { cherry: 5, pear: 2, plum: 4 })
+  tab = open_week(week)
+  expect tab.attribute(css("#stage [data-die=cherry] .face"), "aria-label") == "5"
+  expect tab.attribute(css("#stage [data-die=plum] .face"), "aria-label") == "4"
+  expect tab.texts(css("#stage .score")) == ["11 for 13 or more (42%)"]
+  expect tab.texts(css("#stage .sound")) == ["NEXT!"]
+  expect tab.texts(css("#stage .missed")) == ["Missed “See the dentist”, which added 4."]
+  expect tab.texts(css("#stage .tag")) == ["Cloud +14"]
+    and tab.texts(css(".meter")) == ["Cloud: 111%"]
 }

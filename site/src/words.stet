@@ -7,3 +7,7 @@ pub fn goal_text(goal: Goal) -> Text {
     :at_most(highest) => "{highest} or less"
   }
 }
+
+pub fn signed(change: Int) -> Text {
+  if change < 0 { "−{-change}" } else if change > 0 { "+{change}" } else { "±0" }
+}
