@@ -14,7 +14,7 @@ figcaption { display: flex; flex-direction: column; gap: 0.3em; padding: 0.5em 0
   fill: #ff8f7d;
   stroke-width: 7;
   paint-order: stroke;
-  font: italic 900 33px var(--font-sans);
+  font: italic 900 30px var(--font-sans);
   text-anchor: middle;
 }
 

@@ -1,5 +1,6 @@
 // A turn as the comic tells it: a picture, a caption and what was rolled.
 import ./art/panel { Panel }
+import ./art/prop { Prop }
 import ./art/sulker { Outcome }
 import ./calendar { Turn, hour_of }
 import ./dice { Color, Throw }
@@ -22,6 +23,7 @@ pub view Frame(errand: Errand, turn: Turn, outcome: Outcome, cloud: Int, childre
       cloud={cloud}
       label="{errand.title}, under a cloud of {cloud}%"
     >
+      <Prop errand={errand} outcome={outcome}/>
       <text class="sound" y="-196" transform="rotate(-7 0 -196)">{@line.sound}</text>
     </Panel>
     <figcaption>

@@ -6,7 +6,7 @@ pub type Place = kitchen | home | office | hall | street | park
 table sky(hour: Hour) -> Literal {
   :morning   => "#ffe3c2"
   :lunchtime => "#c6e8f7"
-  :afternoon => "#dcecd9"
+  :afternoon => "#b4d3f3"
   :evening   => "#9d94cf"
 }
 
