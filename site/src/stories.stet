@@ -87,7 +87,7 @@ pub fn story_of(errand: Errand) -> Story {
     :taxes => Story {
       place: :office,
       before: "Is a cloud a dependent?",
-      won: line("KA-CHING!", "It is! A refund is on its way."),
+      won: line("KA-CHING!", "Claimed the cloud as a dependent. A refund is on its way."),
       lost: line("AUDIT!", "I owe eleven years of water bills."),
     }
     :toast => Story {
@@ -123,7 +123,7 @@ pub fn story_of(errand: Errand) -> Story {
     :crossword => Story {
       place: :home,
       before: "One across: persistent gloom, two letters.",
-      won: line("AHA!", "Finished it. One across was “me”."),
+      won: line("AHA!", "Finished it. “Persistent gloom, two letters” turned out to be ME."),
       lost: line("SCRIBBLE!", "Wrote DAMP in every space that would take it."),
     }
     :egg => Story {

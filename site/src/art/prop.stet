@@ -1,5 +1,7 @@
 // Chooses what stands beside the hero for an errand.
 import ../errands { Errand }
+import ./big_deals
+import ./chores
 import ./furniture { Sparkles }
 import ./sulker { Outcome }
 import ./sulks
@@ -8,6 +10,18 @@ import ./trifles
 pub view Prop(errand: Errand, outcome: Outcome) {
   if outcome == :won { <Sparkles/> }
   match errand {
+    :interview => <big_deals.Interviewer outcome={outcome}/>
+    :driving_test => <big_deals.Car outcome={outcome}/>
+    :first_date => <big_deals.Date outcome={outcome}/>
+    :speech => <big_deals.Microphone outcome={outcome}/>
+    :audition => <big_deals.Trumpet outcome={outcome}/>
+    :cake_contest => <big_deals.Cake outcome={outcome}/>
+    :dentist => <chores.Tooth outcome={outcome}/>
+    :haircut => <chores.Barber outcome={outcome}/>
+    :parcel => <chores.Mailbox outcome={outcome}/>
+    :bookcase => <chores.Bookcase outcome={outcome}/>
+    :vet => <chores.Cat outcome={outcome}/>
+    :taxes => <chores.Paperwork outcome={outcome}/>
     :toast => <trifles.Toaster outcome={outcome}/>
     :socks => <trifles.Socks outcome={outcome}/>
     :fern => <trifles.Fern outcome={outcome}/>
@@ -21,6 +35,5 @@ pub view Prop(errand: Errand, outcome: Outcome) {
     :ducks => <sulks.Duck outcome={outcome}/>
     :record => <sulks.Gramophone outcome={outcome}/>
     :sofa => <sulks.Sofa outcome={outcome}/>
-    else => {}
   }
 }
