@@ -1,4 +1,5 @@
 import widgets/tooltips
+import ./diary { Diary }
 import ./dice_tray { DiceTray }
 import ./errand_list { ErrandList }
 import ./game
@@ -17,6 +18,7 @@ view Page() {
         <div class="throwing"><DiceTray/><Roller/></div>
       }
     </div>
+    <Diary week={game.week}/>
     <tooltips.Tooltips/>
   </main>
 }

@@ -1,5 +1,6 @@
 // Phrases that several views share.
 import ./odds { Goal }
+import ./week { starting_cloud }
 
 pub fn goal_text(goal: Goal) -> Text {
   match goal {
@@ -11,3 +12,17 @@ pub fn goal_text(goal: Goal) -> Text {
 pub fn signed(change: Int) -> Text {
   if change < 0 { "−{-change}" } else if change > 0 { "+{change}" } else { "±0" }
 }
+
+// Says what became of a cloud that is now `size`.
+pub fn shrinkage(size: Int) -> Text {
+  if size == 0 { return "shrunk to nothing" }
+  if size == starting_cloud { return "not shrunk at all" }
+  if size < starting_cloud {
+    "shrunk by {starting_cloud - size}%"
+  } else {
+    "grown by {size - starting_cloud}%"
+  }
+}
+
+expect [0, 37, 100, 104].map(shrinkage)
+  == ["shrunk to nothing", "shrunk by 63%", "not shrunk at all", "grown by 4%"]
