@@ -1,6 +1,8 @@
+import widgets/toasts
 import widgets/tooltips
 import ./diary { Diary }
 import ./dice_tray { DiceTray }
+import ./ending { Ending }
 import ./errand_list { ErrandList }
 import ./game
 import ./planner_view { Planner }
@@ -13,12 +15,15 @@ view Page() {
     <Planner/>
     <div class="board">
       <Stage/>
-      if not game.week.is_over() {
+      if game.week.is_over() {
+        <Ending week={game.week}/>
+      } else {
         <ErrandList/>
         <div class="throwing"><DiceTray/><Roller/></div>
       }
     </div>
     <Diary week={game.week}/>
+    <toasts.ToastList/>
     <tooltips.Tooltips/>
   </main>
 }

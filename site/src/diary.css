@@ -27,3 +27,7 @@ li { display: grid; margin: 0; font-size: 0.86rem }
   color: var(--faint-ink);
   font: italic 1rem var(--font-story);
 }
+
+.epilogue { justify-self: center; width: min(100%, 32rem) }
+figcaption { padding: 0.6rem 0.9rem; border-top: var(--outline); font: italic 1.1rem var(--font-story); text-align: center }
+figcaption b { display: block; margin-top: 0.3rem; font: 800 1rem var(--font-sans); text-transform: uppercase }

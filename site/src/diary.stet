@@ -1,7 +1,10 @@
 // The week as a comic, with a strip of four panels for each day.
+import ./art/furniture { Rainbow }
+import ./art/panel { Panel }
 import ./calendar { day_names, hour_of, turns_a_day }
 import ./frame { PastFrame }
-import ./week { Week }
+import ./report { verdict }
+import ./week { Week, starting_cloud }
 import ./words { shrinkage }
 
 pub view Diary(week: Week) {
@@ -19,6 +22,7 @@ pub view Diary(week: Week) {
     for day in 0..max(1, week.turn().ceil_div(turns_a_day)) {
       <Strip week={week} day={day}/>
     }
+    if week.is_over() { <Epilogue cloud={week.cloud()}/> }
   </section>
 }
 
@@ -43,4 +47,20 @@ view Strip(week: Week, day: Int) {
       }
     </ol>
   </article>
+}
+
+// The rainbow gains a band for each fifth of the cloud that has gone, or part of one.
+view Epilogue(cloud: Int) {
+  <figure class="epilogue drawn">
+    <Panel
+      place={:park}
+      hour={:lunchtime}
+      outcome={if cloud <= 65 { :won } else { :pending }}
+      cloud={cloud}
+      label="The end, under a cloud of {cloud}%"
+    >
+      <Rainbow bands={max(0, starting_cloud - cloud).ceil_div(20)}/>
+    </Panel>
+    <figcaption>{verdict(cloud).remark}<b>"The end"</b></figcaption>
+  </figure>
 }

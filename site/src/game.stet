@@ -7,6 +7,7 @@ import ./saved_game { SavedGame }
 live store = storage.slot("use-up-the-bad-luck", SavedGame {}, on.outside_change: @choice = none)
 
 pub live week = @store.value.week
+pub live best_cloud = @store.value.best_cloud
 
 // The dice stay in the hand from turn to turn, but the errand has to be picked each time.
 pub var hand: List<Color> = Color.all
@@ -36,4 +37,10 @@ pub fn roll() {
   // rolled.
   @store.change(saved => if saved.week == seen { saved.week.play(chosen, throw) })
   @choice = none
+}
+
+pub fn start_next_week() {
+  @store.change(saved => saved.start_next_week())
+  @hand = Color.all
+  Window.focus("roll")
 }

@@ -1,5 +1,5 @@
 import test_tabs { css, open_tab }
-import ./helpers { tuesday_morning }
+import ./helpers { idle, tuesday_morning }
 import ./page_helpers { faces_left, roll, storage_key }
 
 test "a week reads back as it was saved" {
@@ -46,4 +46,17 @@ test "two tabs share one week, and an errand that one has done isn't left picked
   roll(second)
   expect faces_left(first, :plum).size == 4
     and faces_left(first, :plum) == faces_left(second, :plum)
+}
+
+test "only a finished week leads to the next, and the smallest cloud is remembered" {
+  var saved = SavedGame { week: tuesday_morning(), best_cloud: 40 }
+  saved.start_next_week()
+  expect saved.week == tuesday_morning()
+
+  idle(edit saved.week, 24)
+  var worse = SavedGame { ..saved, best_cloud: 900 }
+  worse.start_next_week()
+  expect worse.best_cloud == saved.week.cloud()
+  saved.start_next_week()
+  expect saved == SavedGame { week: Week(2), best_cloud: 40 }
 }

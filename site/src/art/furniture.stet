@@ -37,3 +37,17 @@ pub view Sparkles() {
 pub view Note(x: Int, y: Int) {
   <path class="ink" d="M {x} {y} a 5 4 0 1 1 -1 -2 v -18 q 3 6 9 7 q -6 -1 -9 -4"/>
 }
+
+const rainbow: List<Literal> = ["#e5534f", "#f39a45", "#ffc933", "#63b35d", "#6f9fe8"]
+
+pub view Rainbow(bands: Int) {
+  for band in 0..bands {
+    radius = 94 - band * 12
+    <path
+      d="M {-radius} -28 v -40 a {radius} {radius} 0 0 1 {2 * radius} 0 v 40"
+      stroke={rainbow[band]}
+      stroke-width="12.5"
+      stroke-linecap="butt"
+    />
+  }
+}

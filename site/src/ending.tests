@@ -1,0 +1,65 @@
+import test_tabs { css, open_tab }
+import ./dice { Throw }
+import ./helpers { idle, tuesday_morning }
+import ./page_helpers { faces_left, open_week, roll }
+
+with test_tabs
+
+// The cloud is 97 on Tuesday morning. The interview takes off 18, the speech adds 10, and the
+// bookcase takes off 6. Two big deals and four chores are missed, which adds 2 × 10 + 4 × 4.
+// Of the last 21 trifles, Plum wins 8 and loses 13, so the cloud ends at 124.
+fn finished_week() -> Week {
+  var week = tuesday_morning()
+  week.play(:interview, Throw { cherry: 6, pear: 6, plum: 1 })
+  week.play(:speech, Throw { pear: 1 })
+  week.play(:bookcase, Throw { cherry: 5, pear: 2, plum: 3 })
+  idle(edit week, 21)
+  week
+}
+
+test "the ending sums up the week" {
+  tab = open_week(finished_week())
+  expect tab.texts(css("#verdict")) == ["Severe weather"]
+  expect tab.texts(css(".outcome")) == ["The cloud has grown by 24%."]
+  expect tab.texts(css(".ending dd")) == ["1 of 4", "1 of 5", "14 of 18"]
+  expect tab.count(css(".strip .drawn")) == 28 and tab.count(css(".epilogue")) == 1
+  expect tab.count(css("#roll")) == 0
+}
+
+test "the chart follows the cloud, and marks the big deals" {
+  week = finished_week()
+  tab = open_week(week)
+  points = (tab.attribute(css("polyline"), "points") else "").split(' ').list()
+  expect points.size == 29
+
+  // The cloud peaks at its final 124, so 100 is 120 units above the axis at 150, and 83 is 100.
+  expect points[0] == "0,30" and points[5] == "125,50" and points[28] == "700,0"
+  expect tab.texts(css(".mark")) == ["Interview", "Speech"]
+  expect tab.attribute(css(".mark.won"), "transform") == "translate(125 50)"
+}
+
+test "the week can be copied for a friend" {
+  tab = open_week(finished_week())
+  tab.click("Copy my week")
+  lines = (tab.copied() else "").lines()
+  expect lines[..3] == ["Use Up the Bad Luck, week 1", "🌞💧🌞🌞 Mon", "🌈⚡🌞💧 Tue"]
+  expect lines.size == 9 and lines[8] == "Severe weather: the cloud has grown by 24%."
+}
+
+test "the next week starts afresh, can be played to its end, and remembers the last" {
+  tab = open_week(finished_week())
+  tab.click("Start week 2")
+  expect tab.texts(css(".meter")) == ["Cloud: 100%"] and faces_left(tab, :plum).size == 6
+  expect tab.is_focused(css("#roll"))
+  tab.reload()
+
+  // Doing nothing but sulk misses every appointment, which adds 60, and three dice seldom win a
+  // sulk.
+  for _ in 0..28 {
+    tab.click(css(".errand:last-child"))
+    roll(tab)
+  }
+
+  expect tab.has_text(css(".outcome"), "Your driest week ended at 124%.")
+  expect tab.is_visible("Start week 3") and tab.is_focused(css("#verdict"))
+}
