@@ -70,3 +70,23 @@ test "a roll that would miss a deadline says so first" {
   roll(tab)
   expect tab.count(css("#errand-dentist")) == 0
 }
+
+test "the chart has a bar for each total that can come up, and colors those that would do" {
+  tab = open_week(tuesday_morning())
+  tab.click(css("#die-plum"))
+  tab.click(css("#errand-dentist"))
+
+  // The totals are 6, 7, 7, 8, 11 and 12, and the dentist needs 8.
+  heights =
+    [6, 7, 8, 11, 12].map(total => tab.attribute(css("[data-total='{total}']"), "height") else "")
+  expect heights == ["22", "44", "22", "22", "22"] and tab.count(css(".spread rect")) == 5
+  expect tab.count(css(".wins rect")) == 3 and tab.texts(css(".wins text"))[0] == "8"
+}
+
+test "a hopeless try at an appointment is pointed out" {
+  tab = open_tab("/")
+  tab.click(css("#errand-interview"))
+  expect tab.count(css(".caution")) == 0
+  tab.click(css("#die-plum"))
+  expect tab.texts(css(".caution")) == ["These dice can't make it, and you only get one try."]
+}

@@ -38,3 +38,16 @@ pub proof fn certainty_is_honest(goal: Goal, dice: Dice, hand: [Color]) {
   claim (shown == 100) == every throw in dice.throws(hand) { goal.is_met(throw.total()) }
   claim (shown == 0) == every throw in dice.throws(hand) { not goal.is_met(throw.total()) }
 }
+
+pub const highest_total = 18
+
+// How many of the hand's throws come to each total, which is the index.
+pub fn spread(dice: Dice, hand: [Color]) -> List<Int> {
+  claim result.size == highest_total + 1
+  claim every total, count in result {
+    count == dice.throws(hand).count(throw => throw.total() == total)
+  }
+
+  throws = dice.throws(hand)
+  List.filled_by(highest_total + 1, total => throws.count(throw => throw.total() == total))
+}

@@ -31,3 +31,10 @@
   font-size: 0.85rem;
   font-weight: 700;
 }
+
+.spread { width: 100%; max-height: 5rem; margin-top: 0.35rem; color: #9aa3bb }
+.spread .wins { color: #35a566 }
+rect { fill: currentColor }
+path { stroke: currentColor; stroke-width: 2 }
+text { fill: var(--faint-ink); font-size: 10.5px; text-anchor: middle }
+.wins text { fill: var(--good); font-weight: 800 }
