@@ -1,4 +1,4 @@
-import test_tabs { css, open_tab }
+import test_tabs { css, open_tab, wait }
 import ./helpers { tuesday_morning }
 import ./page_helpers { faces_left, open_week, roll }
 
@@ -43,6 +43,8 @@ test "a die loses a face with each roll and refills on the sixth, while the othe
     roll(tab)
     expect faces_left(tab, :cherry).size == expected and faces_left(tab, :pear).size == 6
   }
+
+  expect tab.texts(css(".die .tag")) == ["Refilled!", "Full", "Full"]
 }
 
 test "every chance is counted from just the faces that are drawn" {
@@ -89,4 +91,32 @@ test "a hopeless try at an appointment is pointed out" {
   expect tab.count(css(".caution")) == 0
   tab.click(css("#die-plum"))
   expect tab.texts(css(".caution")) == ["These dice can't make it, and you only get one try."]
+}
+
+test "the dice only show remaining faces as they tumble, and land on what's recorded" {
+  tab = open_week(tuesday_morning())
+  tab.click(css("#errand-dentist"))
+  tab.click(css("#roll"))
+  var landed = ""
+  for _ in 0..8 {
+    landed = tab.attribute(css(".tumble [data-die=pear] .face"), "aria-label") else ""
+    expect landed is "1" | "2" | "6"
+    expect faces_left(tab, :pear) == [1, 2, 6] and tab.count(css(".drawn")) == 4
+    wait(100ms)
+  }
+
+  wait(200ms)
+  expect tab.attribute(css("#stage [data-die=pear] .face"), "aria-label") == landed
+  expect tab.count(css(".drawn")) == 5
+}
+
+test "clicks while the dice are in the air do nothing" {
+  tab = open_tab("/")
+  tab.double_click(css("#roll"))
+  tab.click(css("#errand-interview"))
+  tab.click(css("#die-pear"))
+  wait(2s)
+  expect tab.texts(css(".diary .caption b")) == ["Make toast."]
+  expect tab.attribute(css("#die-pear"), "aria-pressed") == "true"
+  expect tab.is_disabled("Pick an errand")
 }

@@ -21,11 +21,11 @@ test "the diary records each roll, its chance at the time, and the cloud day by 
 
   // The chances are 35 of 36, 5 of 25, 3 of 4, 11 of 12 and 15 of 36.
   expect tab.texts(css(".diary .score")) == [
-    "4 for 3 or more (97%)",
-    "6 for 5 or less (20%)",
-    "3 for 5 or less (75%)",
-    "9 for 6 or more (92%)",
-    "13 for 13 or more (42%)",
+    "4 needing 3 or more (97%)",
+    "6 needing 5 or less (20%)",
+    "3 needing 5 or less (75%)",
+    "9 needing 6 or more (92%)",
+    "13 needing 13 or more (42%)",
   ]
   expect tab.texts(css(".diary .tag"))
     == ["Cloud −1", "Cloud +1", "Cloud −2", "Cloud −1", "Cloud −14"]

@@ -25,3 +25,6 @@
 .name { display: flex; flex-wrap: wrap; align-items: baseline; gap: 0 0.4rem }
 .refill { margin-inline-start: auto; color: var(--faint-ink); font-size: 0.78rem }
 .faces { --face-size: min(100%, 2.25rem); display: grid; grid-template-columns: repeat(6, 1fr); gap: 0.2rem }
+.refilled :global(.face) { animation: refill 0.6s ease-out }
+
+@keyframes refill { from { rotate: -180deg; scale: 0.2 } }

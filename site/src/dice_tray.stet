@@ -24,6 +24,7 @@ table advice(flavor: Flavor) -> Str {
 view DieTile(color: Color, die: Die) {
   live is_held = game.hand.has(color)
   live flavor = die.flavor()
+  live is_refilled = die.is_full() and game.week.diary.last()?.throw.face(color) is not none
 
   <button
     id="die-{color.name}"
@@ -38,13 +39,13 @@ view DieTile(color: Color, die: Die) {
     <span class="name">
       <strong>{color.label}</strong>
       <span class="tag" class.good={@flavor == :sweet} class.bad={@flavor == :sour}>
-        {advice(@flavor)}
+        if @is_refilled { "Refilled!" } else { {advice(@flavor)} }
       </span>
       if not die.is_full() {
         <span class="refill">"Refills in {die.left.size.with_noun("roll", "rolls")}"</span>
       }
     </span>
-    <span class="faces">
+    <span class="faces" class.refilled={@is_refilled}>
       for face in all_faces {
         <DieFace face={face} is_spent={not die.left.has(face)}/>
       }

@@ -24,7 +24,7 @@ pub view Frame(errand: Errand, turn: Turn, outcome: Outcome, cloud: Int, childre
       label="{errand.title}, under a cloud of {cloud}%"
     >
       <Prop errand={errand} outcome={outcome}/>
-      <text class="sound" y="-196" transform="rotate(-7 0 -196)">{@line.sound}</text>
+      <text class="sound" y="-196">{@line.sound}</text>
     </Panel>
     <figcaption>
       <p class="caption"><b>"{errand.title}. "</b>{@line.caption}</p>
@@ -50,7 +50,7 @@ pub view PastFrame(week: Week, turn: Turn) {
       <ThrownDice throw={@entry.throw}/>
       <span class="score">
         <b>{@entry.throw.total()}</b>
-        " for {goal_text(@entry.errand.goal)} ({@entry.odds.percent()}%)"
+        " needing {goal_text(@entry.errand.goal)} ({@entry.odds.percent()}%)"
       </span>
       <span class="tag" class.good={@change < 0} class.bad={@change > 0}>
         "Cloud {signed(@change)}"
@@ -59,7 +59,7 @@ pub view PastFrame(week: Week, turn: Turn) {
   </Frame>
 }
 
-view ThrownDice(throw: Throw) {
+pub view ThrownDice(throw: Throw) {
   <span class="thrown">
     for color in Color.all {
       if throw.face(color) is some(face) {

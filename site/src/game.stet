@@ -1,12 +1,18 @@
 // The week that's being played, and what the player has picked for this turn.
 import storage
-import ./dice { Color }
+import ./dice { Color, Throw }
 import ./errands { Errand }
 import ./saved_game { SavedGame }
+import ./week { Week }
 
 live store = storage.slot("use-up-the-bad-luck", SavedGame {}, on.outside_change: @choice = none)
 
-pub live week = @store.value.week
+// While the dice are rolling, the page goes on showing the week as it was `before`.
+pub data Tumble { before: Week, showing: Throw, has_landed: Bool }
+
+pub var tumble: Tumble? = none
+
+pub live week = @tumble?.before else @store.value.week
 pub live best_cloud = @store.value.best_cloud
 
 // The dice stay in the hand from turn to turn, but the errand has to be picked each time.
@@ -20,23 +26,46 @@ pub live errand: Errand? = if @choice is none and @week.turn() == 0 {
   @choice
 }
 
-pub fn choose(errand: Errand) { @choice = errand }
+pub live can_roll = @errand is not none and not @hand.is_empty() and @tumble is none
 
-pub fn toggle(color: Color) {
-  @hand = Color.all.filter(other => @hand.has(other) != (other == color))
+pub fn choose(errand: Errand) {
+  if @tumble is none { @choice = errand }
 }
 
-pub fn roll() {
+pub fn toggle(color: Color) {
+  if @tumble is none {
+    @hand = Color.all.filter(other => @hand.has(other) != (other == color))
+  }
+}
+
+// The roll is saved before it's shown, so a reload in mid-air can't take it back.
+pub action roll() {
+  skip if running
+
   chosen = @errand else return
   if @hand.is_empty() { return }
-  throws = @week.dice.throws(@hand)
-  throw = throws[Random.below(throws.size)]
-  seen = copy @week
+  before = copy @week
+  throws = before.dice.throws(@hand)
+  throw = any_of(throws)
 
-  // If another tab has played meanwhile, the chance that was shown no longer holds, so nothing is
-  // rolled.
-  @store.change(saved => if saved.week == seen { saved.week.play(chosen, throw) })
+  is_played = @store.change(saved => saved.play(before, chosen, throw))
+  if is_played { await show_tumble(before, throws, throw) }
   @choice = none
+}
+
+fn any_of(throws: [Throw]) -> Throw { throws[Random.below(throws.size)] }
+
+// Even in the air, the dice only show faces that they have left.
+fn show_tumble(before: Week, throws: [Throw], landing: Throw) {
+  Window.scroll_into_view("stage")
+  for _ in 0..5 {
+    @tumble = Tumble { before, showing: any_of(throws), has_landed: false }
+    await sleep(90ms)
+  }
+
+  @tumble = Tumble { before, showing: landing, has_landed: true }
+  await sleep(450ms)
+  @tumble = none
 }
 
 pub fn start_next_week() {

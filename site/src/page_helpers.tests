@@ -1,5 +1,5 @@
 import json
-import test_tabs { BrowserTab, css, open_tab }
+import test_tabs { BrowserTab, css, open_tab, wait }
 import ./dice { Color }
 import ./die { Face, all_faces }
 import ./saved_game { SavedGame }
@@ -15,7 +15,11 @@ pub fn open_week(week: Week) -> BrowserTab {
   tab
 }
 
-pub fn roll(tab: BrowserTab) { tab.click(css("#roll")) }
+// Rolls, and waits for the dice to settle.
+pub fn roll(tab: BrowserTab) {
+  tab.click(css("#roll"))
+  wait(1s)
+}
 
 // The faces that are drawn as still being on a die.
 pub fn faces_left(tab: BrowserTab, color: Color) -> List<Face> {

@@ -12,7 +12,7 @@
 
 #roll:active { translate: 3px 3px; box-shadow: 1px 1px 0 var(--ink) }
 
-#roll:disabled {
+#roll[aria-disabled="true"] {
   border-style: dashed;
   color: var(--faint-ink);
   background: transparent;

@@ -6,13 +6,10 @@ import ./words { goal_text }
 
 pub view Roller() {
   <section class="roller" aria-label="Roll">
-    <button
-      id="roll"
-      class="plain tile"
-      disabled={game.errand is none or game.hand.is_empty()}
-      on.click={game.roll()}
-    >
+    // A button that was really disabled would drop the keyboard's focus after every roll.
+    <button id="roll" class="plain tile" aria-disabled={not game.can_roll} on.click={game.roll()}>
       match game.errand {
+        _ if game.tumble is not none => "Rolling…"
         none => "Pick an errand"
         some(_) if game.hand.is_empty() => "Pick at least one die"
         some(errand) => "Roll: {errand.title}"

@@ -7,6 +7,14 @@ import ./week { Week }
 // `best_cloud` is the smallest cloud that an earlier week ended with.
 pub data SavedGame { week: Week = Week(1), best_cloud: Int? = none }
 
+// Plays a turn that was chosen from `seen`. If another tab has moved the week on since, the chance
+// that was shown no longer holds, so this plays nothing and returns false.
+pub fn SavedGame.play(edit self, seen: Week, errand: Errand, throw: Throw) -> Bool {
+  if @week != seen { return false }
+  @week.play(errand, throw)
+  true
+}
+
 pub fn SavedGame.start_next_week(edit self) {
   if not @week.is_over() { return }
   @best_cloud = min(@week.cloud(), @best_cloud else @week.cloud())

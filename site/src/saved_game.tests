@@ -1,4 +1,4 @@
-import test_tabs { css, open_tab }
+import test_tabs { css, open_tab, wait }
 import ./helpers { idle, tuesday_morning }
 import ./page_helpers { faces_left, roll, storage_key }
 
@@ -13,7 +13,7 @@ test "a save in which a face repeats isn't loaded" {
   expect json.try_decode<SavedGame>(text.replace("5", "6")) is none
 }
 
-test "a reload doesn't take back a roll" with test_tabs {
+test "a reload in mid-air doesn't take back a roll" with test_tabs {
   tab = open_tab("/")
   tab.click(css("#roll"))
   tab.reload()
@@ -59,4 +59,23 @@ test "only a finished week leads to the next, and the smallest cloud is remember
   expect worse.best_cloud == saved.week.cloud()
   saved.start_next_week()
   expect saved == SavedGame { week: Week(2), best_cloud: 40 }
+}
+
+test "two tabs that roll for the same errand at once only play it once" with test_tabs {
+  first = open_tab("/")
+  second = open_tab("/")
+  for tab in [first, second] { tab.click(css("#errand-interview")) }
+  first.click(css("#roll"))
+  second.press_in(css("#roll"), "enter")
+  wait(2s)
+  for tab in [first, second] {
+    expect tab.texts(css(".diary .caption b")) == ["Job interview."]
+  }
+}
+
+test "a roll that was chosen from an outdated week isn't played" {
+  var saved = SavedGame {}
+  expect saved.play(Week(1), :toast, Throw { pear: 6 })
+  expect not saved.play(Week(1), :interview, Throw { pear: 1 })
+  expect saved.week.turn() == 1
 }

@@ -29,12 +29,30 @@
 .gauge div { height: 100%; background: var(--cloud); transition: width 0.7s }
 .gauge.swollen div { background: #565e7e }
 
+.tumble {
+  position: absolute;
+  inset: 0 0 auto;
+  display: grid;
+  place-items: center;
+  aspect-ratio: 4 / 3;
+  background: #fffdf6a0;
+  font-size: 3.1rem;
+}
+
+.tumble :global(.face) { filter: drop-shadow(3px 4px 0 #2b2a3d50); animation: toss 0.45s ease-out }
+.tumble :global([data-die="pear"]) { --spin: 300deg }
+.tumble :global([data-die="plum"]) { --spin: -460deg }
+.tumble.landed :global(.face) { animation: land 0.2s ease-out }
+
 /* Only this panel moves. The diary's would be too much all at once. */
 .stage :global(.rain) { animation: fall 0.45s linear infinite }
 .stage :global(.cloud) { animation: bob 2.4s ease-in-out infinite alternate; transition: scale 0.7s }
 .stage :global(.sulker[data-outcome="won"]) { animation: hop 0.28s ease-out 4 alternate }
 .stage :global(.sulker[data-outcome="lost"]) { animation: shudder 0.09s 6 alternate }
+.stage :global(.sound) { animation: land 0.3s ease-out }
 
+@keyframes toss { from { translate: 130px -70px; rotate: var(--spin, -330deg); scale: 0.5 } }
+@keyframes land { from { scale: 1.25 } }
 @keyframes fall { to { stroke-dashoffset: calc(var(--phase) * 1px - 30px) } }
 @keyframes bob { to { translate: 0 -5px } }
 @keyframes hop { to { translate: 0 -14px } }

@@ -1,19 +1,24 @@
 // The large panel, which shows the errand that's been picked, or else how the last one went.
 import ./calendar { turn_name }
-import ./frame { Frame, PastFrame }
+import ./frame { Frame, PastFrame, ThrownDice }
 import ./game
 import ./week { starting_cloud }
 
 pub view Stage() {
   live turn = game.week.turn()
 
-  <section id="stage" class="stage" aria-label="Now">
+  <section id="stage" class="stage" aria-label="Now" aria-live="polite">
     if game.errand is some(errand) {
       <p class="when">{turn_name(@turn)}</p>
       <Frame errand={errand} turn={@turn} outcome={:pending} cloud={game.week.cloud()}></Frame>
     } else {
       <p class="when">{turn_name(@turn - 1)}</p>
       <PastFrame week={game.week} turn={@turn - 1}/>
+    }
+    if game.tumble is some(tumble) {
+      <div class="tumble" class.landed={tumble.has_landed} aria-hidden="true">
+        <ThrownDice throw={tumble.showing}/>
+      </div>
     }
     <CloudMeter size={game.week.cloud()}/>
   </section>

@@ -32,7 +32,7 @@ test "the stage reads out the dice, the total, the chance and what it did to the
   tab = open_week(week)
   expect tab.attribute(css("#stage [data-die=cherry] .face"), "aria-label") == "5"
   expect tab.attribute(css("#stage [data-die=plum] .face"), "aria-label") == "4"
-  expect tab.texts(css("#stage .score")) == ["11 for 13 or more (42%)"]
+  expect tab.texts(css("#stage .score")) == ["11 needing 13 or more (42%)"]
   expect tab.texts(css("#stage .sound")) == ["NEXT!"]
   expect tab.texts(css("#stage .missed")) == ["Missed “See the dentist”, which added 4."]
   expect tab.texts(css("#stage .tag")) == ["Cloud +14"]
