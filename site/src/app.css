@@ -1,4 +1,4 @@
-main { display: grid; gap: 0.9rem; max-width: 84rem; margin: auto; padding: 0.75rem 1.5rem 3rem }
+main { outline: none; display: grid; gap: 0.9rem; max-width: 84rem; margin: auto; padding: 0.75rem 1.5rem 3rem }
 
 .board {
   display: grid;

@@ -70,6 +70,16 @@ fn show_tumble(before: Week, throws: [Throw], landing: Throw) {
 
 pub fn start_next_week() {
   @store.change(saved => saved.start_next_week())
+  begin_week()
+}
+
+pub fn restart_week() {
+  @store.change(saved => saved.week = Week(saved.week.number))
+  begin_week()
+}
+
+fn begin_week() {
   @hand = Color.all
+  @choice = none
   Window.focus("roll")
 }

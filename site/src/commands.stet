@@ -1,0 +1,29 @@
+// The keyboard's shortcuts.
+import widgets/shortcuts { Command }
+import ./dice { Color }
+import ./game
+
+pub type Action = next_errand | toggle(Color) | roll
+
+pub const commands: List<Command<Action>> = [
+  Command { id: :next_errand, label: "Pick the next errand", keys: "e" },
+  Command { id: :toggle(:cherry), label: "Pick up or put down Cherry", keys: "1" },
+  Command { id: :toggle(:pear), label: "Pick up or put down Pear", keys: "2" },
+  Command { id: :toggle(:plum), label: "Pick up or put down Plum", keys: "3" },
+  Command { id: :roll, label: "Roll", keys: "r" },
+]
+
+pub fn run(wanted: Action) {
+  if game.week.is_over() { return }
+  match wanted {
+    :next_errand => choose_next_errand()
+    :toggle(color) => game.toggle(color)
+    :roll => game.roll()
+  }
+}
+
+fn choose_next_errand() {
+  errands = game.week.open_appointments().map(it => it.errand) + game.week.pastimes()
+  current = errands.find_where(errand => game.errand == errand) else -1
+  game.choose(errands[(current + 1) % errands.size])
+}

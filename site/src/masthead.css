@@ -1,0 +1,10 @@
+header { display: flex; align-items: center; gap: 0.2rem 1.4rem }
+h1 { flex: none; width: 24rem; max-width: 100% }
+header p { flex: 1; max-width: 31rem; font: italic 1.02rem / 1.25 var(--font-story) }
+.tools { display: flex; margin-inline-start: auto }
+.tools button { color: var(--ink); font-weight: 700 }
+
+.help { display: grid; gap: 0.8rem }
+#help-title { outline: none; font-size: 1.4rem }
+.help ul { display: grid; gap: 0.4rem; margin: 0; padding-inline-start: 1.1rem }
+.example { --face-size: 2.6rem; display: flex; justify-content: center; gap: 0.4rem }

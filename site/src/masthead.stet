@@ -1,0 +1,76 @@
+// The title, the rules, and the way to start a week again.
+import icons { Icon }
+import widgets/dialog
+import widgets/shortcuts
+import ./art/lettering { Lettering }
+import ./commands { commands }
+import ./die { all_faces }
+import ./die_face { DieFace }
+import ./game
+
+pub view Masthead() {
+  var shows_help = false
+
+  fn ask_to_restart() {
+    is_sure = await dialog.confirm(
+      "Start this week again?",
+      detail: "The dice refill, and this week's diary is torn out.",
+      accept: "Tear it out",
+      decline: "Keep going",
+      is_destructive: true,
+    )
+    if is_sure { game.restart_week() }
+  }
+
+  <header>
+    <h1><Lettering/></h1>
+    <p>
+      "Each face comes up only once until all six are spent. So waste your bad rolls on toast, and shrink that cloud by Sunday."
+    </p>
+    <div class="tools">
+      <button class="ghost" on.click={@shows_help = true}>
+        <Icon name={icons.book_open}/>"How to play"
+      </button>
+      if not game.week.is_over() {
+        <button
+          class="ghost"
+          disabled={game.week.turn() == 0 or game.tumble is not none}
+          on.click={await ask_to_restart()}
+        >
+          <Icon name={icons.rotate_ccw}/>"Start again"
+        </button>
+      }
+    </div>
+  </header>
+  if @shows_help { <Help on.close={@shows_help = false}/> }
+}
+
+view Help(on.close) {
+  <dialog.Dialog aria-labelledby="help-title" on.close={on.close()}>
+    <div class="help">
+      <h2 id="help-title" tabindex="-1" autofocus>"How to use up bad luck"</h2>
+      <p>
+        "A day has four turns. On each, pick an errand and roll one, two or three dice for it. If their total is good enough, your cloud shrinks. If not, it grows."
+      </p>
+      <div class="example" data-die="cherry">
+        for face in all_faces { <DieFace face={face} is_spent={face <= 3}/> }
+      </div>
+      <ul>
+        <li>
+          <b>"Dice forget. "</b>
+          "A face can't come up again until its die has shown all six and refilled. This one can only roll 4, 5 or 6, so save it."
+        </li>
+        <li>
+          <b>"Trifles are cheap. "</b>
+          "Roll your sour dice on them until they turn sweet or refill. For a sulk, you even want a low total."
+        </li>
+        <li>
+          <b>"Deadlines are not. "</b>
+          "A big deal or a chore gets one try, and missing it costs as much as a flop. The planner warns you when a die can't refill in time."
+        </li>
+      </ul>
+      <shortcuts.Sheet commands={commands}/>
+      <button class="primary" on.click={on.close()}>"Fine"</button>
+    </div>
+  </dialog.Dialog>
+}
