@@ -72,6 +72,9 @@ h2 { font-size: 1.05rem; font-weight: 800 }
 .tile:hover { box-shadow: 2px 2px 0 var(--ink) }
 .tile[aria-pressed="true"] { translate: -2px -2px; box-shadow: 4px 4px 0 var(--ink) }
 
+dialog { border: 3px solid var(--ink); color: var(--ink); background: var(--sheet); box-shadow: 6px 6px 0 #2b2a3d55 }
+dialog .primary { border: var(--outline); color: var(--ink); background: var(--raincoat); font-weight: 800 }
+
 .tag {
   padding: 0.05rem 0.45rem;
   border-radius: 1rem;

@@ -3,6 +3,7 @@ h3 { margin-top: 0.2rem; color: var(--faint-ink); font: italic 0.95rem var(--fon
 
 .errand { display: flex; align-items: center; gap: 0.55rem; min-height: 3.7rem; padding: 0.3rem 0.65rem }
 .errand[aria-pressed="true"] { background: var(--sunlight) }
+.errand .thumbnail { flex: none; width: 2.9rem; stroke-width: 4 }
 .about { flex: 1; display: grid; gap: 0.1rem }
 .heading { display: flex; flex-wrap: wrap; align-items: baseline; gap: 0 0.4rem }
 .big .title { font-size: 1.1rem; font-weight: 800 }

@@ -1,4 +1,5 @@
 // The errands that are on offer, each with its stakes and its chance.
+import ./art/prop { Prop }
 import ./calendar { Turn, turn_name }
 import ./dice { Color }
 import ./errands { Errand }
@@ -26,6 +27,9 @@ view ErrandTile(errand: Errand, due: Turn?) {
     aria-pressed={game.errand == errand}
     on.click={game.choose(errand)}
   >
+    <svg class="comic thumbnail" viewBox="-95 -178 190 190" aria-hidden="true">
+      <Prop errand={errand} outcome={:pending}/>
+    </svg>
     <span class="about">
       <span class="heading">
         <strong class="title">{errand.title}</strong>

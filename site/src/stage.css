@@ -22,6 +22,7 @@
 }
 
 .stage :global(figcaption) { min-height: 5.9rem }
+.briefing { color: var(--faint-ink); font-size: 0.9em }
 
 .meter { display: flex; align-items: center; gap: 0.7rem; padding: 0.5rem 0.8rem; border-top: var(--outline) }
 .meter strong { min-width: 6.2rem; font-size: 1.05rem; font-weight: 800 }

@@ -21,7 +21,8 @@ test "the stage shows the last roll until the next errand is picked" {
   expect tab.attribute(css("#stage .sulker"), "data-outcome") == "won"
   expect tab.count(css("#stage .rain")) == 6
 
-  tab.click(css("#errand-toast"))
+  tab.click(css("#errand-dentist"))
+  expect tab.texts(css(".briefing")) == ["Chore: one try, by Tuesday morning at the latest."]
   expect tab.texts(css(".when")) == ["Monday lunchtime"]
   expect tab.attribute(css("#stage .sulker"), "data-outcome") == "pending"
 }
