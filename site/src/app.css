@@ -1,4 +1,12 @@
-main { outline: none; display: grid; gap: 0.9rem; max-width: 84rem; margin: auto; padding: 0.75rem 1.5rem 3rem }
+main {
+  display: grid;
+  grid-template-columns: minmax(0, 1fr);
+  gap: 0.9rem;
+  max-width: 84rem;
+  margin: auto;
+  padding: 0.75rem 1.5rem 3rem;
+  outline: none;
+}
 
 .board {
   display: grid;
@@ -8,3 +16,29 @@ main { outline: none; display: grid; gap: 0.9rem; max-width: 84rem; margin: auto
 }
 
 .throwing { display: grid; gap: 0.7rem }
+
+/* Without room for three columns, the dice stay within reach at the bottom of the window. */
+@media (width < 66rem) {
+  main { padding-inline: 0.75rem }
+  .board { grid-template-columns: repeat(2, minmax(0, 1fr)); gap: 0.8rem }
+
+  .throwing {
+    position: sticky;
+    bottom: 0;
+    z-index: 2;
+    grid-column: 1 / -1;
+    gap: 0.5rem;
+    margin-inline: -0.75rem;
+    padding: 0.6rem 0.75rem 0.7rem;
+    border-top: var(--outline);
+    background: var(--paper);
+  }
+}
+
+@media (width < 42rem) {
+  .board { grid-template-columns: minmax(0, 1fr) }
+}
+
+@media (height < 34rem) {
+  .throwing { position: static }
+}

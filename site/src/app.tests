@@ -120,3 +120,14 @@ test "clicks while the dice are in the air do nothing" {
   expect tab.attribute(css("#die-pear"), "aria-pressed") == "true"
   expect tab.is_disabled("Pick an errand")
 }
+
+test "the page fits a phone, a tablet and a laptop, with Roll in view" {
+  tab = open_week(tuesday_morning())
+  tab.click(css("#errand-dentist"))
+  for (width, height) in [(360, 740), (820, 1100), (1280, 720)] {
+    tab.resize(width, height)
+    expect not tab.overflows_horizontally(css("html"))
+    button = tab.bounding_box(css("#roll"))
+    expect button.y + button.height <= F64(height)
+  }
+}

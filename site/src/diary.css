@@ -31,3 +31,13 @@ li { display: grid; margin: 0; font-size: 0.86rem }
 .epilogue { justify-self: center; width: min(100%, 32rem) }
 figcaption { padding: 0.6rem 0.9rem; border-top: var(--outline); font: italic 1.1rem var(--font-story); text-align: center }
 figcaption b { display: block; margin-top: 0.3rem; font: 800 1rem var(--font-sans); text-transform: uppercase }
+
+@media (width < 66rem) {
+  ol { grid-template-columns: repeat(2, minmax(0, 1fr)) }
+}
+
+@media (width < 42rem) {
+  ol { gap: 0.4rem }
+  li { font-size: 0.72rem }
+  .blank { min-height: 5rem }
+}

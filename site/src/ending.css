@@ -39,3 +39,12 @@ dd { margin: 0; font-size: 1.5rem; font-weight: 800 }
 .row { gap: 0.9rem }
 .row .tile { display: inline-flex; align-items: center; gap: 0.4rem; width: auto; padding: 0.55rem 1rem; font-weight: 800 }
 .row .next { background: var(--raincoat); box-shadow: 4px 4px 0 var(--ink) }
+
+@media (width < 66rem) {
+  .ending { padding-inline: 0.8rem }
+  text { font-size: 22px }
+}
+
+@media (width < 42rem) {
+  .ending { grid-column: 1 }
+}

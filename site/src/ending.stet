@@ -66,19 +66,19 @@ view CloudChart(week: Week) {
 
   <svg
     class="chart"
-    viewBox="-44 -66 {chart_width + 90} {chart_height + 88}"
+    viewBox="-62 -96 {chart_width + 126} {chart_height + 122}"
     role="img"
     aria-label="The cloud's size through the week"
   >
     <polygon points="0,{chart_height} {@line} {chart_width},{chart_height}"/>
     for day, name in day_names key day {
-      <text class="axis" x={(2 * day + 1) * turns_a_day * turn_width / 2} y={chart_height + 18}>
+      <text class="axis" x={(2 * day + 1) * turns_a_day * turn_width / 2} y={chart_height + 21}>
         {name[..3]}
       </text>
     }
     <polyline points={@line}/>
-    <text x="-24" y={@heights[0] + 4}>"{starting_cloud}%"</text>
-    <text x={chart_width + 26} y={@heights[week.turn()] + 4}>"{week.cloud()}%"</text>
+    <text x="-32" y={@heights[0] + 4}>"{starting_cloud}%"</text>
+    <text x={chart_width + 34} y={@heights[week.turn()] + 4}>"{week.cloud()}%"</text>
     for turn, entry in week.diary key turn {
       if entry.errand.kind == :big {
         <g

@@ -13,3 +13,17 @@ h3 { margin-top: 0.2rem; color: var(--faint-ink); font: italic 0.95rem var(--fon
 .odds { display: grid; justify-items: end; min-width: 3.8rem; line-height: 1.15 }
 .chance { font-size: 1.35rem; font-weight: 800; font-variant-numeric: tabular-nums }
 .all-three { color: var(--faint-ink); font-size: 0.75rem; white-space: nowrap }
+
+/* The planner has the details, but on a phone it's usually scrolled out of sight. */
+.no-refill { display: none }
+
+@media (width < 42rem) {
+  .errands { gap: 0.35rem }
+  .errand { gap: 0.4rem; min-height: 3.1rem; padding: 0.2rem 0.5rem }
+  .errand .thumbnail { width: 2.2rem }
+  .big .title { font-size: 0.95rem }
+  .terms { font-size: 0.72rem }
+  .odds { min-width: 3rem }
+  .chance { font-size: 1.15rem }
+  .no-refill { display: inline; align-self: center; width: 0.95rem; color: #9a6200 }
+}

@@ -1,9 +1,11 @@
 // The errands that are on offer, each with its stakes and its chance.
+import icons { Icon }
 import ./art/prop { Prop }
 import ./calendar { Turn, turn_name }
 import ./dice { Color }
 import ./errands { Errand }
 import ./game
+import ./planner
 import ./words { goal_text }
 
 pub view ErrandList() {
@@ -20,6 +22,8 @@ pub view ErrandList() {
 }
 
 view ErrandTile(errand: Errand, due: Turn?) {
+  live is_warned = planner.warnings(game.week).any(it => it.appointment.errand == errand)
+
   <button
     id="errand-{errand.name}"
     class="plain tile errand"
@@ -34,6 +38,13 @@ view ErrandTile(errand: Errand, due: Turn?) {
       <span class="heading">
         <strong class="title">{errand.title}</strong>
         if due is some(turn) { <Deadline due={turn}/> }
+        if @is_warned {
+          <Icon
+            class="no-refill"
+            name={icons.triangle_alert}
+            aria-label="Too few turns to reach a refill"
+          />
+        }
       </span>
       <span class="terms">
         <b>"Roll {goal_text(errand.goal)}. "</b>

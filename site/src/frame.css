@@ -7,7 +7,7 @@ figcaption { position: relative; display: flex; flex-direction: column; gap: 0.3
 .result { display: flex; flex-wrap: wrap; align-items: center; gap: 0.2em 0.45em }
 .thrown { --face-size: 1.7em; display: flex; gap: 0.1em }
 .tag { position: absolute; right: 0.5em; bottom: calc(100% + 0.5em); border: var(--outline); font-size: 0.92em }
-.score { flex: 1; color: var(--faint-ink); font-size: 0.88em; white-space: nowrap }
+.score { color: var(--faint-ink); font-size: 0.88em }
 .score b { color: var(--bad); font-size: 1.35em; font-weight: 800 }
 [data-outcome="won"] .score b { color: var(--good) }
 

@@ -8,3 +8,14 @@ header p { flex: 1; max-width: 31rem; font: italic 1.02rem / 1.25 var(--font-sto
 #help-title { outline: none; font-size: 1.4rem }
 .help ul { display: grid; gap: 0.4rem; margin: 0; padding-inline-start: 1.1rem }
 .example { --face-size: 2.6rem; display: flex; justify-content: center; gap: 0.4rem }
+
+@media (width < 66rem) {
+  header { flex-wrap: wrap }
+  header p { order: 1; flex-basis: 100%; max-width: none }
+}
+
+@media (width < 42rem) {
+  header { justify-content: center; text-align: center }
+  header p { order: 0; font-size: 0.92rem }
+  .tools { margin: 0 0 -0.6rem }
+}

@@ -72,3 +72,15 @@
 .warnings p { margin-top: 0.3rem; color: var(--faint-ink); font: italic 1rem / 1.35 var(--font-story) }
 .warnings ul { display: grid; gap: 2px; margin: 0.2rem 0 0; padding: 0 }
 .shortfall { display: flex; flex-wrap: wrap; align-items: baseline; gap: 2px 0.25rem; margin: 0; font-size: 0.82rem }
+
+@media (width < 66rem) {
+  .planner { grid-template-columns: minmax(0, 1fr) }
+  .warnings { min-height: 4.6rem; border-inline-start: none; border-top: var(--outline) }
+}
+
+@media (width < 42rem) {
+  .bar { gap: 1px; margin: 0 1px; padding: 0 2px; font-size: 0.68rem }
+  .bar :global(svg) { width: 0.65rem }
+  .warnings { padding-inline: 0.55rem }
+  .warnings p { font-size: 0.88rem }
+}

@@ -38,3 +38,8 @@ rect { fill: currentColor }
 path { stroke: currentColor; stroke-width: 2 }
 text { fill: var(--faint-ink); font-size: 10.5px; text-anchor: middle }
 .wins text { fill: var(--good); font-weight: 800 }
+
+@media (width < 66rem) {
+  #roll { order: 1; padding: 0.5rem }
+  .spread, .forecast { display: none }
+}

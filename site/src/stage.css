@@ -1,5 +1,6 @@
 .stage {
   position: relative;
+  scroll-margin-top: 0.9rem;
   border: 3px solid var(--ink);
   border-radius: 6px;
   background: var(--sheet);
@@ -47,7 +48,7 @@
 
 /* Only this panel moves. The diary's would be too much all at once. */
 .stage :global(.rain) { animation: fall 0.45s linear infinite }
-.stage :global(.cloud) { animation: bob 2.4s ease-in-out infinite alternate; transition: scale 0.7s }
+.stage :global(.cloud) { animation: bob 2.4s ease-in-out infinite alternate }
 .stage :global(.sulker[data-outcome="won"]) { animation: hop 0.28s ease-out 4 alternate }
 .stage :global(.sulker[data-outcome="lost"]) { animation: shudder 0.09s 6 alternate }
 .stage :global(.sound) { animation: land 0.3s ease-out }
@@ -58,3 +59,20 @@
 @keyframes bob { to { translate: 0 -5px } }
 @keyframes hop { to { translate: 0 -14px } }
 @keyframes shudder { to { translate: 4px 0 } }
+
+/* The dice cover the bottom of a narrow window. */
+@media (width < 66rem) and (height >= 34rem) {
+  .stage { scroll-margin-bottom: 15rem }
+}
+
+/* On a phone the caption goes beside the picture, so that a whole turn fits on the screen. */
+@media (width < 42rem) {
+  .stage { font-size: 0.78rem }
+  .stage :global(.frame) { grid-template: auto / 52% 48%; align-items: stretch }
+  .stage :global(.frame .comic) { height: 100%; min-height: 9.6rem }
+  .stage :global(.frame figcaption) { position: static; border-top: none; border-inline-start: var(--outline); padding: 0.4em 0.55em }
+  .stage :global(.frame .tag) { right: 50%; bottom: 2.3rem }
+  .when { left: -0.3rem; font-size: 0.68rem }
+  .tumble { inset: 0; aspect-ratio: auto; font-size: 2.4rem }
+  .meter { padding: 0.15rem 0.6rem }
+}

@@ -15,7 +15,7 @@ pub fn signed(change: Int) -> Text {
 
 // Says what became of a cloud that is now `size`.
 pub fn shrinkage(size: Int) -> Text {
-  if size == 0 { return "shrunk to nothing" }
+  if size == 0 { return "shrunk to a wisp" }
   if size == starting_cloud { return "not shrunk at all" }
   if size < starting_cloud {
     "shrunk by {starting_cloud - size}%"
@@ -25,4 +25,4 @@ pub fn shrinkage(size: Int) -> Text {
 }
 
 expect [0, 37, 100, 104].map(shrinkage)
-  == ["shrunk to nothing", "shrunk by 63%", "not shrunk at all", "grown by 4%"]
+  == ["shrunk to a wisp", "shrunk by 63%", "not shrunk at all", "grown by 4%"]

@@ -13,7 +13,13 @@ pub view Panel(
   label: Str,
   children: view(),
 ) {
-  <svg class="comic" viewBox="0 0 400 300" role="img" aria-label={label}>
+  <svg
+    class="comic"
+    viewBox="0 0 400 300"
+    preserveAspectRatio="xMidYMid slice"
+    role="img"
+    aria-label={label}
+  >
     <Backdrop place={place} hour={hour}/>
     if cloud > 0 {
       <ellipse class="puddle" cx="118" cy="274" rx={30 + min(cloud, 150) / 3} ry="9"/>
