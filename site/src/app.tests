@@ -1,6 +1,7 @@
 import test_tabs { css, open_tab, wait }
-import ./helpers { tuesday_morning }
+import ./helpers { idle, tuesday_morning }
 import ./page_helpers { faces_left, open_week, roll }
+import ./week { Week }
 
 with test_tabs
 
@@ -130,4 +131,27 @@ test "the page fits a phone, a tablet and a laptop, with Roll in view" {
     button = tab.bounding_box(css("#roll"))
     expect button.y + button.height <= F64(height)
   }
+}
+
+test "a roll can land on any face that's left" {
+  tab = open_tab("/")
+  var seen = Set<Text>()
+  for _ in 0..40 {
+    roll(tab)
+    for die in ["cherry", "pear", "plum"] {
+      seen.add(die + (tab.attribute(css("#stage [data-die={die}] .face"), "aria-label") else ""))
+    }
+
+    tab.click("Start again")
+    tab.click("Tear it out")
+  }
+
+  expect seen.size == 18
+}
+
+test "clicking about at random never breaks the page" {
+  set_time_limit(120s)
+  var week = Week(1)
+  idle(edit week, each(0, 12, 26, 28))
+  open_week(week).run_random_steps(30)
 }

@@ -13,6 +13,8 @@ test "the planner names each die that can't refill before each deadline" {
   expect tab.texts(css(".shortfall:nth-child(1) .tag")) == ["Cherry needs 2", "Pear needs 3"]
   expect tab.texts(css(".shortfall:nth-child(2) .tag")) == ["Pear needs 3"]
   expect tab.texts(css(".shortfall .bad")) == ["Pear needs 3", "Pear needs 3"]
+  tab.resize(390, 800)
+  expect tab.texts(css(".errand:has(.no-refill) .title")) == ["See the dentist", "Job interview"]
 }
 
 test "full dice get no warning, and a roll can bring one on" {

@@ -1,6 +1,6 @@
 import test_tabs { css, open_tab, wait }
 import ./helpers { idle, tuesday_morning }
-import ./page_helpers { faces_left, roll, storage_key }
+import ./page_helpers { faces_left, open_week, roll, storage_key }
 
 test "a week reads back as it was saved" {
   saved = SavedGame { week: tuesday_morning() }
@@ -78,4 +78,15 @@ test "a roll that was chosen from an outdated week isn't played" {
   expect saved.play(Week(1), :toast, Throw { pear: 6 })
   expect not saved.play(Week(1), :interview, Throw { pear: 1 })
   expect saved.week.turn() == 1
+}
+
+test "a tab with an errand picked shows the ending when another tab finishes the week"
+    with test_tabs {
+  var week = Week(1)
+  idle(edit week, 27)
+  first = open_week(week)
+  second = open_tab("/")
+  for tab in [first, second] { tab.click(css(".errand:last-child")) }
+  roll(first)
+  expect second.is_visible("Start week 2") and second.texts(css(".when")) == ["Sunday evening"]
 }
