@@ -155,3 +155,10 @@ test "clicking about at random never breaks the page" {
   idle(edit week, each(0, 12, 26, 28))
   open_week(week).run_random_steps(30)
 }
+
+test "each face is drawn with its own number of pips" {
+  tab = open_tab("/")
+  for face in 1..=6 {
+    expect tab.count(css("#die-pear [aria-label='{face}'] circle")) == face
+  }
+}

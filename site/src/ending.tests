@@ -1,5 +1,5 @@
 import test_tabs { css, open_tab }
-import ./dice { Throw }
+import ./dice { Color, Throw }
 import ./helpers { idle, tuesday_morning }
 import ./page_helpers { faces_left, open_week, roll }
 
@@ -62,4 +62,26 @@ test "the next week starts afresh, can be played to its end, and remembers the l
 
   expect tab.has_text(css(".outcome"), "Your driest week ended at 124%.")
   expect tab.is_visible("Start week 3") and tab.is_focused(css("#verdict"))
+}
+
+// Each turn wins the most urgent errand that can be won, with the lowest total that will do.
+fn charmed_week() -> Week {
+  var week = Week(1)
+  while not week.is_over() {
+    throws = week.dice.throws(Color.all).sorted_by(throw => throw.total())
+    errands = week.open_appointments().map(it => it.errand) + week.pastimes()
+    errand = errands.first_where(it => week.odds(it, Color.all).wins > 0) else week.pastimes()[0]
+    week.play(errand, throws.first_where(throw => errand.goal.is_met(throw.total())) else throws[0])
+  }
+
+  week
+}
+
+test "a week that wins everything ends with a wisp, a whole rainbow and a record" {
+  tab = open_week(charmed_week(), best_cloud: 40)
+  expect tab.texts(css("#verdict")) == ["Clear skies"]
+  expect tab.texts(css(".outcome"))
+    == ["The cloud has shrunk to a wisp. That's your driest week yet."]
+  expect tab.texts(css(".ending dd"))[..2] == ["4 of 4", "5 of 5"]
+  expect tab.count(css(".epilogue .band")) == 5 and tab.count(css(".epilogue .rain")) == 0
 }

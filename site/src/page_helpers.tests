@@ -8,9 +8,9 @@ import ./week { Week }
 pub const storage_key = "use-up-the-bad-luck"
 
 // Opens the page partway through a week.
-pub fn open_week(week: Week) -> BrowserTab {
+pub fn open_week(week: Week, best_cloud: Int? = none) -> BrowserTab {
   tab = open_tab("/")
-  tab.store(:local, storage_key, json.encode(SavedGame { week }))
+  tab.store(:local, storage_key, json.encode(SavedGame { week, best_cloud }))
   tab.reload()
   tab
 }

@@ -39,3 +39,13 @@ test "the stage reads out the dice, the total, the chance and what it did to the
   expect tab.texts(css("#stage .tag")) == ["Cloud +14"]
     and tab.texts(css(".meter")) == ["Cloud: 111%"]
 }
+
+test "the gauge and the cloud's area are drawn to its size" {
+  var week = Week(1)
+  week.play(:interview, Throw { cherry: 6, pear: 4, plum: 3 })
+  week.play(:toast, Throw { cherry: 5 })
+  tab = open_week(week)
+  expect tab.texts(css(".meter")) == ["Cloud: 81%"]
+  expect tab.attribute(css(".gauge div"), "style") == "width: 81%;"
+  expect tab.attribute(css("#stage .cloud"), "style") == "scale: 0.9;"
+}

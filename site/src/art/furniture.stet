@@ -44,6 +44,7 @@ pub view Rainbow(bands: Int) {
   for band in 0..bands {
     radius = 94 - band * 12
     <path
+      class="band"
       d="M {-radius} -28 v -40 a {radius} {radius} 0 0 1 {2 * radius} 0 v 40"
       stroke={rainbow[band]}
       stroke-width="12.5"
