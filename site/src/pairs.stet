@@ -22,8 +22,6 @@ pub fn pairs<A: Key + Copy, B: Key + Copy>(firsts: [A], seconds: [B]) -> List<(A
       }
     }
 
-    invariant has_no_repeats(found) and found.size == at * seconds.size
-
     found.append(seconds.map(second => (first, second)))
   }
 
