@@ -18,4 +18,13 @@ test "the first week is always the same" {
     == "toast crossword fern jar tea egg socks chess record ducks sofa poem cry"
 }
 
+test "so is a later week, which has nothing moved to the front" {
+  agenda = Agenda.for_week(2)
+  expect agenda.appointments.map(it => "{it.errand.name} {it.opens}-{it.due}").join(", ")
+    == "haircut 0-5, audition 0-6, dentist 4-10, driving_test 4-13, taxes 12-16, "
+      + "first_date 12-21, vet 16-22, bookcase 20-25, cake_contest 20-27"
+  expect (agenda.trifles + agenda.sulks).map(it => it.name).join(" ")
+    == "toast jar crossword fern egg tea socks poem cry sofa chess ducks record"
+}
+
 expect Agenda.for_week(2) != Agenda.for_week(3)

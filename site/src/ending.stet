@@ -39,7 +39,7 @@ pub view Ending(week: Week) {
     </dl>
     <div class="row">
       <button class="plain tile next" on.click={game.start_next_week()}>
-        "Start week {week.number + 1}"<Icon name={icons.arrow_right}/>
+        "Start week {week.next_number()}"<Icon name={icons.arrow_right}/>
       </button>
       <button class="plain tile" on.click={copy_postcard()}>
         <Icon name={icons.copy_icon}/>"Copy my week"

@@ -3,12 +3,12 @@ import test_tabs { BrowserTab, css, open_tab, wait }
 import ./dice { Color }
 import ./die { Face, all_faces }
 import ./saved_game { SavedGame }
-import ./week { Week }
+import ./week { CloudSize, Week }
 
 pub const storage_key = "use-up-the-bad-luck"
 
 // Opens the page partway through a week.
-pub fn open_week(week: Week, best_cloud: Int? = none) -> BrowserTab {
+pub fn open_week(week: Week, best_cloud: CloudSize? = none) -> BrowserTab {
   tab = open_tab("/")
   tab.store(:local, storage_key, json.encode(SavedGame { week, best_cloud }))
   tab.reload()

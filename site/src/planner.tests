@@ -1,5 +1,6 @@
 import ./dice { Throw }
 import ./helpers { idle, potter }
+import ./week { WeekNumber }
 
 fn summary(week: Week) -> List<Text> {
   warnings(week)
@@ -19,7 +20,7 @@ test "a die is warned about once it has more faces than there are spare turns" {
 }
 
 test "a die with no warning does refill in time, if it's rolled on every turn" (
-  number: Int,
+  number: WeekNumber,
   hands: List<u8>,
 ) {
   var week = Week(number)

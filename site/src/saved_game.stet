@@ -2,10 +2,10 @@
 import json { Json }
 import ./dice { Throw }
 import ./errands { Errand }
-import ./week { Week }
+import ./week { CloudSize, Week, WeekNumber }
 
 // `best_cloud` is the smallest cloud that an earlier week ended with.
-pub data SavedGame { week: Week = Week(1), best_cloud: Int? = none }
+pub data SavedGame { week: Week = Week(1), best_cloud: CloudSize? = none }
 
 // Plays a turn that was chosen from `seen`. If another tab has moved the week on since, the chance
 // that was shown no longer holds, so this plays nothing and returns false.
@@ -16,9 +16,17 @@ pub fn SavedGame.play(edit self, seen: Week, errand: Errand, throw: Throw) -> Bo
 }
 
 pub fn SavedGame.start_next_week(edit self) {
+  spec before = old self
+  claim if not before.week.is_over() { identical(self, before) }
+  claim if before.week.is_over() {
+    @week.diary.is_empty()
+      and (@week.number == before.week.number + 1 or before.week.number == Int.max_value())
+      and @best_cloud == min(before.week.cloud(), before.best_cloud else Int.max_value())
+  }
+
   if not @week.is_over() { return }
   @best_cloud = min(@week.cloud(), @best_cloud else @week.cloud())
-  @week = Week(@week.number + 1)
+  @week = Week(@week.next_number())
 }
 
 data Move { errand: Errand, throw: Throw }
@@ -33,11 +41,22 @@ pub SavedGame is StandIn {
   }
 
   fn from_stand_in(take record: Record) -> SavedGame? {
-    var week = Week(record.week)
+    claim if result is some(saved) {
+      saved.week.number == record.week
+        and saved.best_cloud == record.best_cloud
+        and saved.week.diary.size == record.moves.size
+        and every turn, move in record.moves {
+          saved.week.diary[turn].errand == move.errand
+            and saved.week.diary[turn].throw == move.throw
+        }
+    }
+
+    best_cloud = if record.best_cloud is some(size) { some(try CloudSize.of(size)) } else { none }
+    var week = Week(try WeekNumber.of(record.week))
     for move in record.moves {
       week.play(move.errand, move.throw) catch _ { return none }
     }
 
-    SavedGame { week, best_cloud: record.best_cloud }
+    SavedGame { week, best_cloud }
   }
 }

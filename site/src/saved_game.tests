@@ -7,10 +7,37 @@ test "a week reads back as it was saved" {
   expect json.try_decode<SavedGame>(json.encode(saved)) == saved
 }
 
+// People have saves like this one, so it has to go on loading.
+test "a save from the first version of the game still loads" {
+  text = `{"week":7,"moves":[{"errand":"interview","throw":{"cherry":6,"pear":5,"plum":4}},`
+    + `{"errand":"fern","throw":{"pear":1}},{"errand":"sofa","throw":{"cherry":1,"plum":2}}],`
+    + `"best_cloud":0}`
+  saved = json.decode<SavedGame>(text)
+  expect saved.week.number == 7 and saved.best_cloud == 0
+  expect saved.week.diary.map(entry => entry.cloud) == [82, 83, 81]
+  expect json.encode(saved) == text
+}
+
 test "a save in which a face repeats isn't loaded" {
   text = `{"week":1,"moves":[{"errand":"toast","throw":{"pear":6}},{"errand":"chess","throw":{"pear":5}}]}`
   expect json.try_decode<SavedGame>(text) is not none
   expect json.try_decode<SavedGame>(text.replace("5", "6")) is none
+}
+
+fn loads(text: Str) -> Bool { json.try_decode<SavedGame>(text) is not none }
+
+test loads {
+  `{"week":1,"moves":[]}`                                       => true
+  `{"week":0,"moves":[]}`                                       => false
+  `{"week":-5,"moves":[]}`                                      => false
+  `{"week":2,"moves":[],"best_cloud":0}`                        => true
+  `{"week":2,"moves":[],"best_cloud":-1}`                       => false
+  `{"week":2,"moves":[],"best_cloud":-4}`                       => false
+  `{"week":1,"moves":[{"errand":"toast","throw":{"pear":6}}]}`  => true
+  `{"week":1,"moves":[{"errand":"toast","throw":{"pear":7}}]}`  => false
+  `{"week":1,"moves":[{"errand":"toast","throw":{}}]}`          => false
+  `{"week":1,"moves":[{"errand":"speech","throw":{"pear":6}}]}` => false
+  `{"week":1,"moves":[{"errand":"nap","throw":{"pear":6}}]}`    => false
 }
 
 test "a reload in mid-air doesn't take back a roll" with test_tabs {
@@ -20,19 +47,38 @@ test "a reload in mid-air doesn't take back a roll" with test_tabs {
   expect faces_left(tab, :cherry).size == 5
 }
 
-test "a damaged save gives a new week that can be played" with test_tabs {
+test "a damaged save starts again from week 1, with no driest week" with test_tabs {
   tab = open_tab("/")
-  tab.store(:local, storage_key, `{"week":1,"moves":[{"err`)
+  damaged = each(
+    `{"week":1,"moves":[{"err`,
+    `{"week":-5,"moves":[]}`,
+    `{"week":3,"moves":[],"best_cloud":-4}`,
+  )
+  tab.store(:local, storage_key, damaged)
   tab.reload()
   roll(tab)
   expect faces_left(tab, :cherry).size == 5
+  expect tab.texts(css(".so-far")) == ["in week 1, the cloud has shrunk by 1%."]
+  expect json.decode<Record>(tab.stored(:local, storage_key) else "").best_cloud is none
+}
+
+test "the week with the largest number has an ending, and leads back to week 1" with test_tabs {
+  var week = Week(Int.max_value())
+  idle(edit week, 28)
+  tab = open_week(week)
+  tab.click("Start week 1")
+  roll(tab)
+  expect tab.texts(css(".so-far")) == ["in week 1, the cloud has shrunk by 1%."]
 }
 
 test "the game goes on when the browser has no room to save it" with test_tabs {
   tab = open_tab("/")
   tab.set_storage_full(true)
-  roll(tab)
-  expect faces_left(tab, :cherry).size == 5
+  for expected in [5, 4, 3, 2, 1, 6] {
+    tab.click(css(".errand:last-child"))
+    roll(tab)
+    expect faces_left(tab, :cherry).size == expected
+  }
 }
 
 test "two tabs share one week, and an errand that one has done isn't left picked in the other"

@@ -7,6 +7,9 @@ import ./odds { Odds }
 
 pub const starting_cloud = 100
 
+pub type WeekNumber = Int where it >= 1
+pub type CloudSize = Int where it >= 0
+
 // One turn. `odds` is the chance that was shown before the roll, `missed` has the errands whose
 // deadlines passed, and `cloud` is the cloud's size afterward.
 pub data Entry { errand: Errand, throw: Throw, odds: Odds, missed: List<Errand>, cloud: Int }
@@ -14,7 +17,7 @@ pub data Entry { errand: Errand, throw: Throw, odds: Odds, missed: List<Errand>,
 pub fn Entry.is_won(self) -> Bool { @errand.goal.is_met(@throw.total()) }
 
 pub type Week {
-  pub readonly number: Int,
+  pub readonly number: WeekNumber,
   pub readonly agenda: Agenda,
   pub readonly dice: Dice,
   pub readonly diary: List<Entry>,
@@ -25,9 +28,14 @@ pub type Week {
   }
   claim every entry in @diary { entry.cloud >= 0 }
 
-pub fn Week.new(number: Int) -> Week {
+pub fn Week.new(number: WeekNumber) -> Week {
+  claim result.number == number and result.diary.is_empty()
+
   Week { number, agenda: Agenda.for_week(number), dice: Dice {}, diary: [] }
 }
+
+// Only a save that was edited by hand can run out of numbers, and then they start again.
+pub fn Week.next_number(self) -> WeekNumber { @number.checked_add(1) else 1 }
 
 // The turn that's about to be played.
 pub fn Week.turn(self) -> Int { @diary.size }

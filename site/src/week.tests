@@ -40,7 +40,7 @@ test "a turn needs an errand that's open, some dice, and faces that are left" {
 }
 
 test "however a week is played, each appointment is tried or missed just once" (
-  number: Int,
+  number: WeekNumber,
   choices: [u16; 28],
 ) {
   var week = Week(number)
