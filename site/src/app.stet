@@ -4,6 +4,7 @@ import widgets/toasts
 import widgets/tooltips
 import ./commands
 import ./diary { Diary }
+import ./dice { Dice }
 import ./dice_tray { DiceTray }
 import ./ending { Ending }
 import ./errand_list { ErrandList }
@@ -11,7 +12,17 @@ import ./game
 import ./masthead { Masthead }
 import ./planner_view { Planner }
 import ./roller { Roller }
+import ./saved_game { SavedGame }
 import ./stage { Stage }
+import ./week { Week }
+
+// Whichever handler plays a turn, the throw comes from a fair roll of that week's dice. The only
+// other way to play one is to load it from a save.
+claim before SavedGame.play(_, seen, _, played) {
+  any Dice.roll(rolled, _) returned throw { identical(rolled, seen.dice) and throw == played }
+}
+
+claim never uses Week.play except [SavedGame.play, SavedGame.from_stand_in]
 
 view Page() {
   var listener = shortcuts.Listener()

@@ -1,7 +1,8 @@
 import test_tabs { css, open_tab, wait }
+import ./dice { Throw }
 import ./helpers { idle, tuesday_morning }
-import ./page_helpers { faces_left, open_week, roll }
-import ./week { Week }
+import ./page_helpers { faces_left, open_week, roll, save_week, saved_week }
+import ./week { Entry, Week }
 
 with test_tabs
 
@@ -147,6 +148,31 @@ test "a roll can land on any face that's left" {
   }
 
   expect seen.size == 18
+}
+
+// The totals are 6, 7, 7, 8, 11 and 12. A fair count of each throw is 20, with a standard deviation
+// of 4. Keeping the better of two rolls would bring the lowest down to about 3, and win about 90.
+test "the Roll button makes each throw about as often, and wins about as often as it says" {
+  set_time_limit(120s)
+  week = tuesday_morning()
+  tab = open_week(week)
+  tab.click(css("#die-plum"))
+  var entries = List<Entry>()
+  for _ in 0..120 {
+    save_week(tab, week)
+    tab.click(css("#errand-dentist"))
+    expect tab.texts(css("#errand-dentist .chance")) == ["50%"]
+    roll(tab)
+    entries.push(saved_week(tab).diary[4])
+  }
+
+  for cherry in [5, 6] {
+    for pear in [1, 2, 6] {
+      expect 8 <= entries.count(entry => entry.throw == Throw { cherry, pear }) <= 32
+    }
+  }
+
+  expect 44 <= entries.count(entry => entry.is_won()) <= 76
 }
 
 test "clicking about at random never breaks the page" {

@@ -91,6 +91,19 @@ pub fn Dice.throws(self, hand: [Color]) -> List<Throw> {
   throws
 }
 
+// Throws the dice in `hand`, without spending their faces.
+pub fn Dice.roll(self, hand: [Color]) -> Throw {
+  // It draws just one random number, and each throw has exactly one number that leads to it. So if
+  // the numbers are equally likely, the throws are too.
+  claim Random.below.calls.size == 1
+  claim any Random.below(limit) returned drawn {
+    limit == @throws(hand).size and result == @throws(hand)[drawn]
+  }
+
+  throws = @throws(hand)
+  throws[Random.below(throws.size)]
+}
+
 fn Dice.landings(self, color: Color, hand: [Color]) -> List<Face?> {
   claim every landing: Face? {
     result.has(landing) == match landing {

@@ -45,21 +45,18 @@ pub action roll() {
   chosen = @errand else return
   if @hand.is_empty() { return }
   before = copy @week
-  throws = before.dice.throws(@hand)
-  throw = any_of(throws)
+  throw = before.dice.roll(@hand)
 
   is_played = @store.change(saved => saved.play(before, chosen, throw))
-  if is_played { await show_tumble(before, throws, throw) }
+  if is_played { await show_tumble(before, throw) }
   @choice = none
 }
 
-fn any_of(throws: [Throw]) -> Throw { throws[Random.below(throws.size)] }
-
 // Even in the air, the dice only show faces that they have left.
-fn show_tumble(before: Week, throws: [Throw], landing: Throw) {
+fn show_tumble(before: Week, landing: Throw) {
   Window.scroll_into_view("stage")
   for _ in 0..5 {
-    @tumble = Tumble { before, showing: any_of(throws), has_landed: false }
+    @tumble = Tumble { before, showing: before.dice.roll(landing.hand()), has_landed: false }
     await sleep(90ms)
   }
 

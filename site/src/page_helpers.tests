@@ -10,9 +10,18 @@ pub const storage_key = "use-up-the-bad-luck"
 // Opens the page partway through a week.
 pub fn open_week(week: Week, best_cloud: CloudSize? = none) -> BrowserTab {
   tab = open_tab("/")
-  tab.store(:local, storage_key, json.encode(SavedGame { week, best_cloud }))
+  save_week(tab, week, best_cloud: best_cloud)
   tab.reload()
   tab
+}
+
+// The page hears this as another tab's save.
+pub fn save_week(tab: BrowserTab, week: Week, best_cloud: CloudSize? = none) {
+  tab.store(:local, storage_key, json.encode(SavedGame { week, best_cloud }))
+}
+
+pub fn saved_week(tab: BrowserTab) -> Week {
+  json.decode<SavedGame>(tab.stored(:local, storage_key) else panic("nothing is saved")).week
 }
 
 // Rolls, and waits for the dice to settle.

@@ -10,6 +10,15 @@ pub data SavedGame { week: Week = Week(1), best_cloud: CloudSize? = none }
 // Plays a turn that was chosen from `seen`. If another tab has moved the week on since, the chance
 // that was shown no longer holds, so this plays nothing and returns false.
 pub fn SavedGame.play(edit self, seen: Week, errand: Errand, throw: Throw) -> Bool {
+  claim if succeeds { result == (old @week == seen) }
+  claim if fails or not result { identical(self, old self) }
+  claim if succeeds and result {
+    @week.diary.last() is some(entry)
+      and @week.diary == seen.diary + [entry]
+      and entry.errand == errand
+      and entry.throw == throw
+  }
+
   if @week != seen { return false }
   @week.play(errand, throw)
   true
