@@ -30,7 +30,11 @@ pub fn Throw.hand(self) -> List<Color> {
   Color.all.filter(color => @face(color) is not none)
 }
 
-pub fn Throw.total(self) -> Int { (@cherry else 0) + (@pear else 0) + (@plum else 0) }
+pub fn Throw.total(self) -> Int {
+  claim result == Color.all.filter_map(color => @face(color)).sum()
+
+  (@cherry else 0) + (@pear else 0) + (@plum else 0)
+}
 
 pub fn Dice.die(self, color: Color) -> read Die {
   match color {

@@ -4,6 +4,10 @@ import ./dice { Color, Dice }
 pub type Goal = at_least(Int) | at_most(Int)
 
 pub fn Goal.is_met(self, total: Int) -> Bool {
+  // A total that equals the goal's number meets it, and so does any on the better side.
+  claim if self is :at_least(lowest) { result == not (total < lowest) }
+  claim if self is :at_most(highest) { result == not (total > highest) }
+
   match self {
     :at_least(lowest) => total >= lowest
     :at_most(highest) => total <= highest
@@ -37,6 +41,13 @@ pub proof fn certainty_is_honest(goal: Goal, dice: Dice, hand: [Color]) {
   spec shown = Odds.of_goal(goal, dice, hand).percent()
   claim (shown == 100) == every throw in dice.throws(hand) { goal.is_met(throw.total()) }
   claim (shown == 0) == every throw in dice.throws(hand) { not goal.is_met(throw.total()) }
+}
+
+// Of the numbers that `Dice.roll` may draw, the share that win is the chance that's shown.
+pub proof fn odds_are_the_share_of_winning_draws(goal: Goal, dice: Dice, hand: [Color]) {
+  spec throws = dice.throws(hand)
+  spec odds = Odds.of_goal(goal, dice, hand)
+  claim odds.wins == range_list(0, odds.throws).count(drawn => goal.is_met(throws[drawn].total()))
 }
 
 pub const highest_total = 18

@@ -85,6 +85,9 @@ pub fn Week.missed_by(self, errand: Errand) -> List<Errand> {
 }
 
 pub fn Week.odds(self, errand: Errand, hand: [Color]) -> Odds {
+  claim result.throws == @dice.throws(hand).size
+  claim result.wins == @dice.throws(hand).count(throw => errand.goal.is_met(throw.total()))
+
   Odds.of_goal(errand.goal, @dice, hand)
 }
 
@@ -120,4 +123,16 @@ fn Week.entry_for(self, errand: Errand, throw: Throw) -> Entry {
   missed = @missed_by(errand)
   cloud = max(0, @cloud() + change) + missed.sum(it => it.kind.risk)
   Entry { errand, throw, odds: @odds(errand, throw.hand()), missed, cloud }
+}
+
+// Every throw that a chance counts can be played, and the diary then records that same chance.
+pub proof fn every_counted_throw_is_playable(
+  week: Week,
+  errand: Errand,
+  hand: [Color],
+  throw: Throw,
+) {
+  require not hand.is_empty() and week.dice.throws(hand).has(throw)
+  claim throw != Throw {} and week.dice.can_show(throw)
+  claim week.odds(errand, throw.hand()) == week.odds(errand, hand)
 }
