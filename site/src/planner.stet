@@ -60,8 +60,24 @@ pub proof fn no_false_alarms(now: Week, later: Week, warning: Warning, color: Co
 pub type Status = upcoming | open | won(turn: Int) | lost(turn: Int) | missed
 
 pub fn status(week: Week, appointment: Appointment) -> Status {
+  // The timeline agrees with the diary, and with what's on offer.
+  claim if week.agenda.appointments.has(appointment) {
+    (result == :missed) == week.diary.any(entry => entry.missed.has(appointment.errand))
+      and (result == :open) == week.offers(appointment.errand)
+      and (result == :upcoming) == (week.turn() < appointment.opens)
+  }
+
+  claim if result is :won(turn) | :lost(turn) {
+    week.diary[turn].errand == appointment.errand
+      and week.diary[turn].is_won() == (result is :won(_))
+  }
+
   if week.diary.find_where(entry => entry.errand == appointment.errand) is some(turn) {
     return if week.diary[turn].is_won() { :won(turn) } else { :lost(turn) }
+  }
+
+  prove if week.agenda.appointments.has(appointment) and week.turn() > appointment.due {
+    week.diary[appointment.due].missed.has(appointment.errand)
   }
 
   if week.turn() < appointment.opens { return :upcoming }

@@ -27,6 +27,30 @@ pub type Week {
     @dice.die(color).rolls == @diary.filter_map(entry => entry.throw.face(color))
   }
   claim every entry in @diary { entry.cloud >= 0 }
+  // An appointment is only tried while it's open, and never twice.
+  claim every it in @agenda.appointments {
+    every turn, entry in @diary {
+      if entry.errand == it.errand {
+        it.opens <= turn <= it.due and is_untried(it.errand, @diary, turn)
+      }
+    }
+  }
+  // A turn misses just the appointment that was due on it, if that still hadn't been tried.
+  claim every it in @agenda.appointments {
+    every turn, entry in @diary {
+      entry.missed.has(it.errand) == (turn == it.due and is_untried(it.errand, @diary, turn + 1))
+    }
+  }
+  claim every entry in @diary {
+    entry.missed.size <= 1 and every errand in entry.missed {
+      any it in @agenda.appointments { it.errand == errand }
+    }
+  }
+
+// Whether none of the diary's first `turns` turns went on the errand.
+spec fn is_untried(errand: Errand, diary: [Entry], turns: Int) -> Bool {
+  every turn, entry in diary { turn >= turns or entry.errand != errand }
+}
 
 pub fn Week.new(number: WeekNumber) -> Week {
   claim result.number == number and result.diary.is_empty()
@@ -65,7 +89,7 @@ pub fn Week.open_appointments(self) -> List<Appointment> {
 
 // There's always a trifle and a sulk, so any die can be rolled on any turn.
 pub fn Week.pastimes(self) -> List<Errand> {
-  claim result.size == 2
+  claim result.size == 2 and result[0].kind == :trifle and result[1].kind == :sulk
 
   [@next_of(@agenda.trifles), @next_of(@agenda.sulks)]
 }
@@ -75,12 +99,34 @@ fn Week.next_of(self, rota: [Errand]) -> Errand {
 }
 
 pub fn Week.offers(self, errand: Errand) -> Bool {
+  claim if @diary.size == 28 { not result }
+  claim every pastime in @pastimes() {
+    if errand == pastime { result == (@diary.size < 28) }
+  }
+
+  claim if errand.kind is :big | :chore {
+    result == any it in @agenda.appointments {
+      it.errand == errand
+        and it.opens <= @diary.size <= it.due
+        and is_untried(errand, @diary, @diary.size)
+    }
+  }
+
   not @is_over()
     and (@pastimes().has(errand) or @open_appointments().any(it => it.errand == errand))
 }
 
 // The errands whose deadlines would pass if this turn went on `errand`.
 pub fn Week.missed_by(self, errand: Errand) -> List<Errand> {
+  claim every missed: Errand {
+    result.has(missed)
+      == (missed != errand
+        and is_untried(missed, @diary, @turn())
+        and any it in @agenda.appointments { it.errand == missed and it.due == @turn() })
+  }
+
+  claim result.size <= 1
+
   @open_appointments().filter(it => it.due == @turn() and it.errand != errand).map(it => it.errand)
 }
 
@@ -98,6 +144,7 @@ pub fn Week.play(edit self, errand: Errand, throw: Throw) {
   spec before = old self
   claim succeeds == (before.offers(errand) and throw != Throw {} and before.dice.can_show(throw))
   claim if fails { identical(self, before) }
+  claim @number == before.number and identical(@agenda, before.agenda)
   claim if succeeds {
     entry = @diary[before.turn()]
     change = if entry.is_won() { -errand.kind.reward } else { errand.kind.risk }
@@ -135,4 +182,31 @@ pub proof fn every_counted_throw_is_playable(
   require not hand.is_empty() and week.dice.throws(hand).has(throw)
   claim throw != Throw {} and week.dice.can_show(throw)
   claim week.odds(errand, throw.hand()) == week.odds(errand, hand)
+}
+
+// Nobody pays twice for an appointment, or gets away without it. Once its deadline has passed, it
+// has been tried or missed exactly once, and until then it hasn't been missed.
+pub proof fn each_appointment_is_settled_once(week: Week, appointment: Appointment) {
+  require week.agenda.appointments.has(appointment)
+
+  spec tries = week.diary.count(entry => entry.errand == appointment.errand)
+  spec misses = week.diary.count(entry => entry.missed.has(appointment.errand))
+  claim if week.turn() > appointment.due { tries + misses == 1 } else { tries <= 1 and misses == 0 }
+  claim if week.is_over() { tries + misses == 1 }
+
+  counts_at_most_one(week.diary, entry => entry.errand == appointment.errand)
+  counts_at_most_one(week.diary, entry => entry.missed.has(appointment.errand))
+  if week.turn() > appointment.due {
+    prove week.diary[appointment.due].missed.has(appointment.errand) == (tries == 0)
+  }
+}
+
+proof fn counts_at_most_one(diary: [Entry], passes: fn(Entry) -> Bool) {
+  require every later in 0..diary.size {
+    every earlier in 0..later { not (passes(diary[earlier]) and passes(diary[later])) }
+  }
+
+  claim diary.count(passes) <= 1
+
+  if diary.size > 0 { counts_at_most_one(diary[..diary.size - 1], passes) }
 }
