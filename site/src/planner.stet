@@ -57,6 +57,45 @@ pub proof fn no_false_alarms(now: Week, later: Week, warning: Warning, color: Co
   claim not later.dice.die(color).is_full()
 }
 
+// Whether the appointment is still to come, open or not, and has no warning about this die.
+spec fn is_all_clear(week: Week, appointment: Appointment, color: Color) -> Bool {
+  week.agenda.appointments.has(appointment)
+    and week.turn() <= appointment.due
+    and (every entry in week.diary { entry.errand != appointment.errand })
+    and every it in warnings(week) { it.appointment != appointment or not it.stuck.has(color) }
+}
+
+// Nobody counts on a refill that they can't have. This plays out the plan that a die with no
+// warning allows, which is to roll it on trifles until it's full, alone or with others. Whichever
+// faces `luck` picks, no turn is refused, and the appointment is still to come. The game itself
+// never calls this.
+pub fn drain_before(
+  edit week: Week,
+  appointment: Appointment,
+  color: Color,
+  hand: [Color],
+  luck: [Size; 5],
+) {
+  proved require is_all_clear(week, appointment, color) and hand.has(color)
+  claim succeeds and week.dice.die(color).is_full()
+  claim status(week, appointment) is :upcoming | :open
+
+  for at, pick in luck {
+    invariant week.agenda.appointments.has(appointment) and week.turn() <= appointment.due
+    invariant every entry in week.diary { entry.errand != appointment.errand }
+    invariant week.dice.die(color).is_full()
+      or week.dice.die(color).left.size <= min(5 - at, appointment.due - week.turn())
+
+    if week.dice.die(color).is_full() { return }
+    spec before = week.dice.die(color)
+    throws = week.dice.throws(hand)
+    throw = throws[pick % throws.size]
+    prove throws.has(throw) and throw.face(color) is not none
+    week.play(week.pastimes()[0], throw)
+    prove week.dice.die(color).rolls.size == before.rolls.size + 1
+  }
+}
+
 pub type Status = upcoming | open | won(turn: Int) | lost(turn: Int) | missed
 
 pub fn status(week: Week, appointment: Appointment) -> Status {

@@ -42,6 +42,19 @@ test "a die with no warning does refill in time, if it's rolled on every turn" (
   }
 }
 
+// This is as tight as it gets. In week 7, the taxes open on turn 20 and are due on turn 24.
+test "a die with five faces left refills just in time for an errand that hasn't opened" {
+  var week = Week(7)
+  idle(edit week, 19)
+  taxes = week.agenda.appointments[7]
+  expect taxes == Appointment { errand: :taxes, opens: 20, due: 24 }
+  expect status(week, taxes) == :upcoming and week.dice.plum.left.size == 5
+  expect not warnings(week).any(it => it.appointment == taxes)
+
+  drain_before(edit week, taxes, :plum, [:pear, :plum], [3, 1, 4, 1, 5])
+  expect week.dice.plum.is_full() and week.turn() == 24 and week.offers(:taxes)
+}
+
 test "each appointment has its status" {
   var week = Week(1)
   week.play(:interview, Throw { cherry: 6, pear: 6, plum: 6 })

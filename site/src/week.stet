@@ -145,6 +145,14 @@ pub fn Week.play(edit self, errand: Errand, throw: Throw) {
   claim succeeds == (before.offers(errand) and throw != Throw {} and before.dice.can_show(throw))
   claim if fails { identical(self, before) }
   claim @number == before.number and identical(@agenda, before.agenda)
+  claim every color: Color {
+    if succeeds and throw.face(color) is some(face) {
+      @dice.die(color).rolls == before.dice.die(color).rolls + [face]
+    } else {
+      identical(@dice.die(color), before.dice.die(color))
+    }
+  }
+
   claim if succeeds {
     entry = @diary[before.turn()]
     change = if entry.is_won() { -errand.kind.reward } else { errand.kind.risk }
