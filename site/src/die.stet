@@ -48,6 +48,10 @@ pub fn Die.spend(edit self, face: Face) {
 pub type Flavor = fresh | sour | middling | sweet
 
 pub fn Die.flavor(self) -> Flavor {
+  claim (result == :fresh) == (@left.size == 6)
+  claim (result == :sour) == (@left.size < 6 and 10 * @left.sum() < 35 * @left.size)
+  claim (result == :sweet) == (@left.size < 6 and @left.sum() / @left.size >= 4)
+
   if @is_full() { return :fresh }
   if 2 * @left.sum() < 7 * @left.size { return :sour }
   if @left.sum() >= 4 * @left.size { :sweet } else { :middling }

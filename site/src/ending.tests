@@ -77,6 +77,12 @@ fn charmed_week() -> Week {
   week
 }
 
+test "a week that only equals the driest isn't called a record" {
+  tab = open_week(finished_week(), best_cloud: 124)
+  expect tab.texts(css(".outcome"))
+    == ["The cloud has grown by 24%. Your driest week ended at 124%."]
+}
+
 test "a week that wins everything ends with a wisp, a whole rainbow and a record" {
   tab = open_week(charmed_week(), best_cloud: 40)
   expect tab.texts(css("#verdict")) == ["Clear skies"]

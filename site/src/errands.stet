@@ -46,3 +46,13 @@ claim every errand: Errand {
   (any total in 1..=18 { errand.goal.is_met(total) })
     and (any total in 1..=18 { not errand.goal.is_met(total) })
 }
+
+// Each kind of errand asks for the totals that README.md gives.
+claim every errand: Errand {
+  match errand.kind {
+    :big => errand.goal is :at_least(12..=13)
+    :chore => errand.goal is :at_least(7..=10)
+    :trifle => errand.goal is :at_least(3..=6)
+    :sulk => errand.goal is :at_most(3..=6)
+  }
+}

@@ -1,6 +1,9 @@
+import json
 import test_tabs { css, open_tab, wait }
-import ./helpers { tuesday_morning }
-import ./page_helpers { faces_left, open_week }
+import ./helpers { idle, tuesday_morning }
+import ./page_helpers { faces_left, open_week, saved_week, storage_key }
+import ./saved_game { SavedGame }
+import ./week { Week }
 
 with test_tabs
 
@@ -12,6 +15,26 @@ test "a turn can be played by the keys" {
   wait(1s)
   expect faces_left(tab, :cherry).size == 5 and faces_left(tab, :pear).size == 6
   expect faces_left(tab, :plum).size == 6
+}
+
+test "R spends no turn without an errand or without a die, and E starts from the first errand" {
+  tab = open_week(tuesday_morning())
+  tab.press("r")
+  wait(1s)
+  tab.press("e")
+  expect tab.texts(css("#roll")) == ["Roll: See the dentist"]
+  for key in ["1", "2", "3", "r"] { tab.press(key) }
+  wait(1s)
+  expect saved_week(tab) == tuesday_morning() and tab.is_disabled("Pick at least one die")
+}
+
+test "the keys do nothing once the week is over" {
+  var week = Week(1)
+  idle(edit week, 28)
+  tab = open_week(week)
+  for key in ["e", "r"] { tab.press(key) }
+  wait(1s)
+  expect saved_week(tab) == week and tab.texts(css(".when")) == ["Sunday evening"]
 }
 
 test "no dice are rolled behind the rules" {
@@ -35,4 +58,14 @@ test "starting again asks first, and then clears the week and the errand that wa
   tab.click("Tear it out")
   expect tab.count(css(".drawn")) == 0 and faces_left(tab, :cherry).size == 6
   expect tab.texts(css("#roll")) == ["Roll: Make toast"] and tab.is_disabled("Start again")
+}
+
+test "starting again keeps the week's number and the driest week" {
+  var week = Week(3)
+  idle(edit week, 2)
+  tab = open_week(week, best_cloud: 40)
+  tab.click("Start again")
+  tab.click("Tear it out")
+  expect json.decode<SavedGame>(tab.stored(:local, storage_key) else "")
+    == SavedGame { week: Week(3), best_cloud: 40 }
 }

@@ -1,10 +1,25 @@
 import test_tabs { css, open_tab, wait }
+import ./dice { Color }
 import ./helpers { idle, tuesday_morning }
 import ./page_helpers { faces_left, open_week, roll, storage_key }
 
 test "a week reads back as it was saved" {
   saved = SavedGame { week: tuesday_morning() }
   expect json.try_decode<SavedGame>(json.encode(saved)) == saved
+}
+
+test "any week reads back as it was saved, however far it has got" (
+  number: WeekNumber,
+  best_cloud: CloudSize?,
+  choices: [u16; 28],
+) {
+  var saved = SavedGame { week: Week(number), best_cloud }
+  for choice in choices {
+    errands = Errand.all.filter(errand => saved.week.offers(errand))
+    throws = saved.week.dice.throws(Color.all[choice % 3..])
+    saved.week.play(errands[choice % errands.size], throws[choice % throws.size])
+    expect json.try_decode<SavedGame>(json.encode(saved)) == saved
+  }
 }
 
 // People have saves like this one, so it has to go on loading.
