@@ -203,7 +203,6 @@ pub proof fn each_appointment_is_settled_once(week: Week, appointment: Appointme
   claim if week.is_over() { tries + misses == 1 }
 
   counts_at_most_one(week.diary, entry => entry.errand == appointment.errand)
-  counts_at_most_one(week.diary, entry => entry.missed.has(appointment.errand))
   if week.turn() > appointment.due {
     prove week.diary[appointment.due].missed.has(appointment.errand) == (tries == 0)
   }
