@@ -55,6 +55,14 @@ pub proof fn no_false_alarms(now: Week, later: Week, warning: Warning, color: Co
   require now.turn() <= later.turn() <= warning.appointment.due
   require later.diary[..now.turn()] == now.diary
   claim not later.dice.die(color).is_full()
+
+  // Each turn since has rolled the die at most once, which is too few for a refill.
+  spec since = later.diary[now.turn()..]
+  spec rolls = since.filter_map(entry => entry.throw.face(color)).size
+  prove later.diary == now.diary + since
+  prove later.dice.die(color).rolls.size == now.dice.die(color).rolls.size + rolls
+  prove is_stuck(now.dice.die(color), warning.appointment.due - now.turn())
+  prove not is_full_after(now.dice.die(color), rolls)
 }
 
 // Whether the appointment is still to come, open or not, and has no warning about this die.

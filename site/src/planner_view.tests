@@ -1,7 +1,8 @@
 import test_tabs { css, open_tab }
 import ./dice { Throw }
-import ./helpers { idle, tuesday_morning }
+import ./helpers { idle, potter, tuesday_morning }
 import ./page_helpers { open_week, roll }
+import ./week { Week }
 
 with test_tabs
 
@@ -15,6 +16,19 @@ test "the planner names each die that can't refill before each deadline" {
   expect tab.texts(css(".shortfall .bad")) == ["Pear needs 3", "Pear needs 3"]
   tab.resize(390, 800)
   expect tab.texts(css(".errand:has(.no-refill) .title")) == ["See the dentist", "Job interview"]
+}
+
+// The parcel is due on turn 23, the vet on 25 and the cake on 26.
+test "three deadlines close together each get their warning" {
+  var week = Week(1)
+  idle(edit week, 21)
+  potter(edit week, [Throw { pear: 1 }])
+  tab = open_week(week)
+  expect tab.texts(css(".shortfall > *")) == [
+    "Parcel: 1 turn to spare.", "Pear needs 5", "Plum needs 3",
+    "Vet: 3 turns to spare.", "Pear needs 5",
+    "Cake: 4 turns to spare.", "Pear needs 5",
+  ]
 }
 
 test "full dice get no warning, and a roll can bring one on" {
