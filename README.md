@@ -29,34 +29,65 @@ The cloud starts at 100%, and can't go below 0. Missing a deadline costs as much
 
 A week's number settles its errands and deadlines, but not its rolls. The browser keeps the current
 week and your smallest final cloud, and a reload doesn't take back a roll. Starting the next week
-replaces the diary. If a save is damaged, the game starts again from week 1.
+replaces the diary. If a save is damaged, the game starts again from week 1. That means one that
+can't be read, or has a week below 1, a negative smallest cloud or a move that breaks the rules.
+Other edits to a save aren't noticed. The week after the largest number that a save can hold is week 1.
 
 ## The rules that it keeps
+
+No proof says what the page draws, or that a call can't panic. For the drawing, a test plays four
+whole weeks on the page, and compares every turn's faces, chances, warnings, missed deadlines and
+cloud with a plain model.
 
 **A die never repeats a face until all six have appeared, and then it refills completely.**
 - Proved: no face comes up twice in a round of six, a die has just the faces that its round hasn't
   shown, and the sixth roll restores all six. A turn leaves the dice that weren't thrown alone, and
-  the faces recorded in the diary are the dice's own rolls.
-- Only tested: that the page draws those faces, that a roll can land on any of them, and that a save
-  with a repeated face is rejected.
+  the faces recorded in the diary are the dice's own rolls. That holds for a loaded week too.
+- Only tested: that the page draws those faces, also when the browser has no room to save.
 
 **Every errand's displayed chance uses exactly the faces remaining.**
-- Proved: a chance is counted from a list that has every combination of the picked dice's remaining
-  faces, once each, and nothing else. It's rounded to a whole percent that's less than a point out,
-  and is 100% only if every throw wins and 0% only if none does.
-- Only tested: adding up a throw and comparing it with the goal, and that the page shows each errand
-  its own chance and rolls from that same list.
+- Proved: a chance is the share of winners in a list that has every combination of the picked dice's
+  remaining faces, once each, and nothing else. A throw wins if its faces add up to the goal or
+  better. The chance is rounded to a whole percent that's less than a point out, and is 100% only if
+  every throw wins and 0% only if none does.
+- Proved: a roll draws one random number, and each throw in that list has exactly one number that
+  leads to it. Any of those throws can be played on an errand that's on offer, and the diary then
+  records the same chance. The page only plays a throw that came from such a roll of that week's
+  dice, or from a save. That last proof rests on Stet's experimental model of a page.
+- Assumed: that the browser's random numbers are equally likely.
+- Only tested: that the page shows each errand its own chance, and that Roll plays its first roll of
+  the dice in the hand, on the errand that was picked. One test counts the throws of 120 presses.
 
 **The planner warns when a deadline leaves too few turns to reach a refill.** The turn of the errand
 itself isn't a spare one, and a full die has no refill to wait for.
 - Proved: for each open errand with a deadline, a die is named just when rolling it on every spare
   turn wouldn't refill it. However the week goes on, a die that was named isn't full by the deadline.
-- Only tested: that playing out those turns does refill a die that wasn't named, that an errand that
-  hasn't opened yet never needs a warning, and that the page shows the warnings.
+- Proved: a die that isn't named can refill in time, also for an errand that hasn't opened yet.
+  Rolling it on trifles is allowed on each turn, and whatever it shows, it's full while the errand is
+  still to come. That's about one die and one errand, and not about other deadlines on the way.
+- Only tested: that the page shows the warnings, with the right numbers.
 
-It's also proved that a turn changes the cloud by its errand's stakes plus the cost of what it
-missed, never takes it below 0, and changes nothing if it's refused. Which deadlines a turn misses is
-only tested, and so are the dealing of a week, saving, two tabs at once, the ending and the layout.
+**Each errand with a deadline is tried or missed exactly once.**
+- Proved: every week has four big deals and five chores, all different, and no two are due on the
+  same turn. One is on offer from when it opens until it's tried or its deadline passes. A turn
+  misses just the errand that was due on it and still hadn't been tried. So once its deadline has
+  passed, each has been tried or missed exactly once, and the status that the timeline is given agrees.
+- Proved: a turn changes the cloud by its errand's stakes, stopping at 0, and then adds the cost of
+  what it missed. A turn that's refused changes nothing. The goals are in the ranges of the table above.
+- Only tested: the stakes in that table, that the page shows all this, and that a week's number goes
+  on dealing the same errands.
+
+**A save gives back the week that was saved.**
+- Proved: a save that loads has just the number, the moves and the smallest cloud that were read from
+  it. A roll that was chosen from an outdated week isn't played. Only a finished week leads to the
+  next, which keeps the smaller of the two clouds.
+- Checked at run time, on each load: that the week is at least 1, the smallest cloud isn't negative,
+  and every move is allowed.
+- Only tested: that a good save does load, that a damaged one starts from week 1, that a reload
+  doesn't take back a roll, starting a week again, and two tabs at once. A browser has no lock on its
+  storage, so if two tabs roll within a few milliseconds of each other, one roll may be lost.
+
+Which dice are sour or sweet is proved. The ending and the layout are only tested.
 One more test has two simple players try a hundred weeks. The one that drains its dice ends with a
 cloud of about 36% on average, and the one that rushes in with about 69%.
 
@@ -72,7 +103,8 @@ It's all in site/src, with each file's tests and styles beside it.
 | The words and the drawings | stories, words, art/ |
 
 A save is a week's number and its moves, which are played again on loading. So changing how weeks
-are dealt, or which errands there are, can spoil saved weeks. A test pins the first week for that reason.
+are dealt, or which errands there are, can spoil saved weeks. Tests pin two weeks and a save for that
+reason. model.tests has the plain model, which must stay apart from the rules that it checks.
 
 The page uses Stet's look, icons, dialog, toasts, tooltips and shortcuts. It keeps to light colors,
 like a printed comic. It leaves out extra/sortable, since errands are picked one at a time as the dice
