@@ -1,7 +1,7 @@
 import test_tabs { css, open_tab }
 import ./dice { Throw }
 import ./helpers { idle, potter, tuesday_morning }
-import ./page_helpers { open_week, roll }
+import ./page_helpers { open_week, roll, save_week }
 import ./week { Week }
 
 with test_tabs
@@ -60,4 +60,17 @@ test "on the turn that an errand is due, the marker is over the end of its bar" 
   now = tab.bounding_box(css(".now"))
   expect (bar.x + bar.width - now.x - now.width).abs() < 3.0
   expect (bar.width - 7.0 * now.width).abs() < 5.0
+}
+
+// The dentist is due on turn 4. In week 2, the taxes open on turn 12 and are due on turn 16.
+test "a full die is named before it's rolled, if it couldn't then refill in time" {
+  tab = open_tab("/")
+  expect tab.texts(css(".shortfall > *"))
+    == ["Dentist: 4 turns to spare.", "Cherry needs 6", "Pear needs 6", "Plum needs 6"]
+
+  var week = Week(2)
+  idle(edit week, 11)
+  save_week(tab, week)
+  expect tab.texts(css(".shortfall:last-child > *"))
+    == ["Taxes: 5 turns to spare.", "Cherry needs 6", "Pear needs 6"]
 }
