@@ -74,7 +74,7 @@ spec fn is_all_clear(week: Week, appointment: Appointment, color: Color) -> Bool
 }
 
 // Nobody counts on a refill that they can't have. This plays out the plan that a die with no
-// warning allows, which is to roll it on trifles until it's full, alone or with others. Whichever
+// warning allows, which is to roll it on trifles until it refills, alone or with others. Whichever
 // faces `luck` picks, no turn is refused, and the appointment is still to come. The game itself
 // never calls this.
 pub fn drain_before(
@@ -82,25 +82,32 @@ pub fn drain_before(
   appointment: Appointment,
   color: Color,
   hand: [Color],
-  luck: [Size; 5],
+  luck: [Size; 6],
 ) {
   proved require is_all_clear(week, appointment, color) and hand.has(color)
+  spec start = old week
   claim succeeds and week.dice.die(color).is_full()
   claim status(week, appointment) is :upcoming | :open
 
-  for at, pick in luck {
-    invariant week.agenda.appointments.has(appointment) and week.turn() <= appointment.due
-    invariant every entry in week.diary { entry.errand != appointment.errand }
-    invariant week.dice.die(color).is_full()
-      or week.dice.die(color).left.size <= min(5 - at, appointment.due - week.turn())
+  // While there's a turn to spare, it isn't enough that the die was full to begin with.
+  claim if start.turn() < appointment.due {
+    week.dice.die(color).rolls.size > start.dice.die(color).rolls.size
+  }
 
-    if week.dice.die(color).is_full() { return }
+  if week.turn() == appointment.due { return }
+  for at, pick in luck {
+    invariant week.agenda.appointments.has(appointment)
+    invariant every entry in week.diary { entry.errand != appointment.errand }
+    invariant week.dice.die(color).rolls.size == start.dice.die(color).rolls.size + at
+    invariant week.dice.die(color).left.size <= min(6 - at, appointment.due - week.turn())
+
     spec before = week.dice.die(color)
     throws = week.dice.throws(hand)
     throw = throws[pick % throws.size]
     prove throws.has(throw) and throw.face(color) is not none
     week.play(week.pastimes()[0], throw)
     prove week.dice.die(color).rolls.size == before.rolls.size + 1
+    if week.dice.die(color).is_full() { return }
   }
 }
 

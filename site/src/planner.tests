@@ -28,12 +28,13 @@ test "a die with no warning does refill in time, if it's rolled on every turn" (
     potter(edit week, [week.dice.throws(Color.all[..1 + hand % 3])[0]])
   }
 
-  // This covers the appointments that haven't opened yet too, which never have a warning.
+  // This covers the appointments that haven't opened yet too, and the dice that start out full.
   for appointment in week.agenda.appointments.filter(it => it.due >= week.turn()) {
     for color in Color.all {
       var trial = copy week
-      while not trial.dice.die(color).is_full() and trial.turn() < appointment.due {
+      while trial.turn() < appointment.due {
         potter(edit trial, [trial.dice.throws([color])[0]])
+        if trial.dice.die(color).is_full() { break }
       }
 
       is_warned = warnings(week).any(it => it.appointment == appointment and it.stuck.has(color))
@@ -51,7 +52,7 @@ test "a die with five faces left refills just in time for an errand that hasn't 
   expect status(week, taxes) == :upcoming and week.dice.plum.left.size == 5
   expect not warnings(week).any(it => it.appointment == taxes)
 
-  drain_before(edit week, taxes, :plum, [:pear, :plum], [3, 1, 4, 1, 5])
+  drain_before(edit week, taxes, :plum, [:pear, :plum], [3, 1, 4, 1, 5, 9])
   expect week.dice.plum.is_full() and week.turn() == 24 and week.offers(:taxes)
 }
 
