@@ -59,12 +59,13 @@ cloud with a plain model.
   the dice in the hand, on the errand that was picked. One test counts the throws of 120 presses.
 
 **The planner warns when a deadline leaves too few turns to reach a refill.** The turn of the errand
-itself isn't a spare one, and a full die has no refill to wait for.
-- Proved: for each open errand with a deadline, a die is named just when rolling it on every spare
-  turn wouldn't refill it. However the week goes on, a die that was named isn't full by the deadline.
-- Proved: a die that isn't named can refill in time, also for an errand that hasn't opened yet.
-  Rolling it on trifles is allowed on each turn, and whatever it shows, it's full while the errand is
-  still to come. That's about one die and one errand, and not about other deadlines on the way.
+itself isn't a spare one. A full die needs six rolls, and is only let off when no turn is left to spare.
+- Proved: for each errand with a deadline that's still to come, open or not, a die is named just when
+  rolling it on every spare turn wouldn't refill it. However the week goes on, a die that was named
+  doesn't refill by the deadline.
+- Proved: a die that isn't named can refill in time, even if it starts out full. Rolling it on trifles
+  is allowed on each turn, and whatever it shows, it refills while the errand is still to come. That's
+  about one die and one errand, and not about other deadlines on the way.
 - Only tested: that the page shows the warnings, with the right numbers.
 
 **Each errand with a deadline is tried or missed exactly once.**

@@ -14,8 +14,7 @@ pub type Agenda {
   pub readonly sulks: List<Errand>,
 } where trifles.size >= 1 and sulks.size >= 1
   claim are_apart(@appointments)
-  // Until an appointment opens, there are at least five spare turns, which is enough for any
-  // refill.
+  // Each is open for at least five turns.
   claim every it in @appointments { it.due - it.opens >= 4 }
   claim every it in @appointments { it.errand.kind is :big | :chore }
   claim every errand in @trifles { errand.kind == :trifle }

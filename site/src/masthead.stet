@@ -66,7 +66,7 @@ view Help(on.close) {
         </li>
         <li>
           <b>"Deadlines are not. "</b>
-          "A big deal or a chore gets one try, and missing it costs as much as a flop. The planner warns you when a die can't refill in time."
+          "A big deal or a chore gets one try, and missing it costs as much as a flop. The planner warns you when a die can't refill in time. A full one would need six rolls."
         </li>
       </ul>
       <shortcuts.Sheet commands={commands}/>

@@ -48,7 +48,12 @@ fn Model.warnings(self) -> List<Text> {
   var pieces = List<Text>()
   for it in @pending {
     spare = it.due - @turn
-    stuck = Color.all.filter(color => spare < @faces[Int(color)].size < 6)
+    stuck = Color.all.filter(color => if spare == 0 {
+      @faces[Int(color)] != full_die
+    } else {
+      spare < @faces[Int(color)].size
+    })
+
     if stuck.is_empty() { continue }
     pieces.push("{it.errand.short_title}: {spare.with_noun("turn", "turns")} to spare.")
     for color in stuck { pieces.push("{color.label} needs {@faces[Int(color)].size}") }

@@ -11,30 +11,44 @@ pub fn spare_turns(week: Week, appointment: Appointment) -> Int { appointment.du
 // A die is full at the end of each round of six rolls.
 spec fn is_full_after(die: Die, more_rolls: Int) -> Bool { (die.rolls.size + more_rolls) % 6 == 0 }
 
-// Whether the die can't reach a refill. One that's full already has none to wait for.
+// Whether the die can't reach a refill. A full die needs six rolls to reach its next one, unless
+// there's no turn left on which to break into it.
 pub fn is_stuck(die: Die, spare: Int) -> Bool {
-  claim result == every rolls in 0..=max(spare, 0) { not is_full_after(die, rolls) }
+  claim if spare <= 0 { result == not is_full_after(die, 0) }
+  claim if spare > 0 {
+    result == every rolls in 1..=spare { not is_full_after(die, rolls) }
+  }
 
   prove is_full_after(die, die.left.size) and is_full_after(die, 0) == die.is_full()
-  not die.is_full() and die.left.size > spare
+  if spare > 0 { die.left.size > spare } else { not die.is_full() }
+}
+
+// The appointments that are still to come, whether or not they've opened.
+fn pending(week: Week) -> List<Appointment> {
+  claim every it: Appointment {
+    result.has(it)
+      == (week.agenda.appointments.has(it)
+        and week.turn() <= it.due
+        and every entry in week.diary { entry.errand != it.errand })
+  }
+
+  week.agenda.appointments.filter(it => status(week, it) is :upcoming | :open)
 }
 
 // `stuck` has the dice that can't refill before the appointment is due.
 pub data Warning { appointment: Appointment, stuck: List<Color> }
 
 pub fn warnings(week: Week) -> List<Warning> {
-  claim every appointment in week.open_appointments() {
+  claim every appointment in pending(week) {
     every color: Color {
       is_stuck(week.dice.die(color), appointment.due - week.turn())
         == result.any(it => it.appointment == appointment and it.stuck.has(color))
     }
   }
 
-  claim every it in result {
-    week.open_appointments().has(it.appointment) and it.stuck.size > 0
-  }
+  claim every it in result { pending(week).has(it.appointment) and it.stuck.size > 0 }
 
-  week.open_appointments()
+  pending(week)
     .map(appointment => Warning {
       appointment,
       stuck: stuck_dice(week, spare_turns(week, appointment)),
@@ -49,12 +63,13 @@ fn stuck_dice(week: Week, spare: Int) -> List<Color> {
 }
 
 // Nobody gives up on a refill that they could have had. However the week goes on from `now`, a die
-// that was warned about isn't full on any turn up to the deadline.
+// that was warned about doesn't finish its round of six on any turn up to the deadline.
 pub proof fn no_false_alarms(now: Week, later: Week, warning: Warning, color: Color) {
   require warnings(now).has(warning) and warning.stuck.has(color)
   require now.turn() <= later.turn() <= warning.appointment.due
   require later.diary[..now.turn()] == now.diary
-  claim not later.dice.die(color).is_full()
+  claim later.dice.die(color).rolls.size / 6 == now.dice.die(color).rolls.size / 6
+  claim now.dice.die(color).is_full() or not later.dice.die(color).is_full()
 
   // Each turn since has rolled the die at most once, which is too few for a refill.
   spec since = later.diary[now.turn()..]
@@ -62,7 +77,8 @@ pub proof fn no_false_alarms(now: Week, later: Week, warning: Warning, color: Co
   prove later.diary == now.diary + since
   prove later.dice.die(color).rolls.size == now.dice.die(color).rolls.size + rolls
   prove is_stuck(now.dice.die(color), warning.appointment.due - now.turn())
-  prove not is_full_after(now.dice.die(color), rolls)
+  prove is_full_after(now.dice.die(color), now.dice.die(color).left.size)
+  prove rolls < now.dice.die(color).left.size
 }
 
 // Whether the appointment is still to come, open or not, and has no warning about this die.

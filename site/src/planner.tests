@@ -10,13 +10,13 @@ fn summary(week: Week) -> List<Text> {
 // In the first week, the dentist is due on turn 4 and the interview on turn 6.
 test "a die is warned about once it has more faces than there are spare turns" {
   var week = Week(1)
-  expect summary(week) == []
+  expect summary(week) == ["dentist: cherry pear plum"]
   potter(edit week, [Throw { cherry: 1, pear: 1 }])
-  expect summary(week) == ["dentist: cherry pear"]
+  expect summary(week) == ["dentist: cherry pear plum", "interview: plum"]
   potter(edit week, [Throw { cherry: 2 }])
-  expect summary(week) == ["dentist: cherry pear", "interview: pear"]
+  expect summary(week) == ["dentist: cherry pear plum", "interview: pear plum"]
   week.play(:dentist, Throw { cherry: 3 })
-  expect summary(week) == ["interview: pear"]
+  expect summary(week) == ["interview: pear plum"]
 }
 
 test "a die with no warning does refill in time, if it's rolled on every turn" (
@@ -50,7 +50,7 @@ test "a die with five faces left refills just in time for an errand that hasn't 
   taxes = week.agenda.appointments[7]
   expect taxes == Appointment { errand: :taxes, opens: 20, due: 24 }
   expect status(week, taxes) == :upcoming and week.dice.plum.left.size == 5
-  expect not warnings(week).any(it => it.appointment == taxes)
+  expect not warnings(week).any(it => it.appointment == taxes and it.stuck.has(:plum))
 
   drain_before(edit week, taxes, :plum, [:pear, :plum], [3, 1, 4, 1, 5, 9])
   expect week.dice.plum.is_full() and week.turn() == 24 and week.offers(:taxes)

@@ -12,7 +12,7 @@ test "the planner names each die that can't refill before each deadline" {
   expect tab.texts(css(".shortfall > :first-child"))
     == ["Dentist: 0 turns to spare.", "Interview: 2 turns to spare."]
   expect tab.texts(css(".shortfall:nth-child(1) .tag")) == ["Cherry needs 2", "Pear needs 3"]
-  expect tab.texts(css(".shortfall:nth-child(2) .tag")) == ["Pear needs 3"]
+  expect tab.texts(css(".shortfall:nth-child(2) .tag")) == ["Pear needs 3", "Plum needs 6"]
   expect tab.texts(css(".shortfall .bad")) == ["Pear needs 3", "Pear needs 3"]
   tab.resize(390, 800)
   expect tab.texts(css(".errand:has(.no-refill) .title")) == ["See the dentist", "Job interview"]
@@ -25,18 +25,24 @@ test "three deadlines close together each get their warning" {
   potter(edit week, [Throw { pear: 1 }])
   tab = open_week(week)
   expect tab.texts(css(".shortfall > *")) == [
-    "Parcel: 1 turn to spare.", "Pear needs 5", "Plum needs 3",
-    "Vet: 3 turns to spare.", "Pear needs 5",
-    "Cake: 4 turns to spare.", "Pear needs 5",
+    "Parcel: 1 turn to spare.", "Cherry needs 6", "Pear needs 5", "Plum needs 3",
+    "Vet: 3 turns to spare.", "Cherry needs 6", "Pear needs 5",
+    "Cake: 4 turns to spare.", "Cherry needs 6", "Pear needs 5",
   ]
 }
 
-test "full dice get no warning, and a roll can bring one on" {
-  tab = open_tab("/")
+// Once the dentist and the interview are done, the next deadline is the bookcase's, on turn 10.
+test "dice with time to refill get no warning, and a turn can bring one on" {
+  var week = Week(1)
+  week.play(:dentist, Throw { cherry: 1 })
+  week.play(:interview, Throw { cherry: 2 })
+  idle(edit week, 2)
+  tab = open_week(week)
   expect tab.is_visible("No refill is out of reach")
+  tab.click(css("#die-pear"))
+  tab.click(css(".errand:last-child"))
   roll(tab)
-  expect tab.texts(css(".shortfall > :first-child")) == ["Dentist: 3 turns to spare."]
-  expect tab.count(css(".shortfall .tag")) == 3
+  expect tab.texts(css(".shortfall > *")) == ["Shelves: 5 turns to spare.", "Pear needs 6"]
 }
 
 test "the timeline shows how each appointment stands" {
