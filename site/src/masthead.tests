@@ -1,7 +1,7 @@
 import json
 import test_tabs { css, open_tab, wait }
 import ./helpers { idle, tuesday_morning }
-import ./page_helpers { faces_left, open_week, saved_week, storage_key }
+import ./page_helpers { faces_left, open_week, roll, saved_week, storage_key }
 import ./saved_game { SavedGame }
 import ./week { Week }
 
@@ -68,4 +68,16 @@ test "starting again keeps the week's number and the driest week" {
   tab.click("Tear it out")
   expect json.decode<SavedGame>(tab.stored(:local, storage_key) else "")
     == SavedGame { week: Week(3), best_cloud: 40 }
+}
+
+test "starting again doesn't tear out a week that another tab finished while it was asking" {
+  var week = Week(1)
+  idle(edit week, 27)
+  first = open_week(week)
+  second = open_tab("/")
+  first.click("Start again")
+  second.click(css(".errand:last-child"))
+  roll(second)
+  first.click("Tear it out")
+  expect saved_week(first).is_over() and first.is_visible("Start week 2")
 }
