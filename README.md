@@ -80,12 +80,13 @@ itself isn't a spare one. A full die needs six rolls, and is only let off when n
 
 **A save gives back the week that was saved.**
 - Proved: a save that loads has just the number, the moves and the smallest cloud that were read from
-  it. A roll that was chosen from an outdated week isn't played. Only a finished week leads to the
-  next, which keeps the smaller of the two clouds.
+  it. A roll, a restart or a move to the next week changes nothing unless the saved week is the one
+  that it was chosen from. Only a finished week leads to the next, which keeps the smaller of the two
+  clouds, and starting again keeps the week's number and the smallest cloud.
 - Checked at run time, on each load: that the week is at least 1, the smallest cloud isn't negative,
   and every move is allowed.
 - Only tested: that a good save does load, that a damaged one starts from week 1, that a reload
-  doesn't take back a roll, starting a week again, and two tabs at once. A browser has no lock on its
+  doesn't take back a roll, and that each control passes the week that the player saw. A browser has no lock on its
   storage, so if two tabs roll within a few milliseconds of each other, one roll may be lost.
 
 Which dice are sour or sweet is proved. The ending and the layout are only tested.

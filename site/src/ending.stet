@@ -38,7 +38,7 @@ pub view Ending(week: Week) {
       <Tally label="1s, 2s and 3s safely wasted" share={low_faces_wasted(week)}/>
     </dl>
     <div class="row">
-      <button class="plain tile next" on.click={game.start_next_week()}>
+      <button class="plain tile next" on.click={game.start_next_week(week)}>
         "Start week {week.next_number()}"<Icon name={icons.arrow_right}/>
       </button>
       <button class="plain tile" on.click={copy_postcard()}>

@@ -1,11 +1,12 @@
 // The week that's being played, and what the player has picked for this turn.
 import storage
+import widgets/toasts
 import ./dice { Color, Throw }
 import ./errands { Errand }
 import ./saved_game { SavedGame }
 import ./week { Week }
 
-live store = storage.slot("use-up-the-bad-luck", SavedGame {}, on.outside_change: @choice = none)
+live store = storage.slot("use-up-the-bad-luck", SavedGame(), on.outside_change: @choice = none)
 
 // While the dice are rolling, the page goes on showing the week as it was `before`.
 pub data Tumble { before: Week, showing: Throw, has_landed: Bool }
@@ -65,14 +66,16 @@ fn show_tumble(before: Week, landing: Throw) {
   @tumble = none
 }
 
-pub fn start_next_week() {
-  @store.change(saved => saved.start_next_week())
-  begin_week()
+pub fn start_next_week(seen: Week) {
+  if @store.change(saved => saved.start_next_week(seen)) { begin_week() } else { say_outdated() }
 }
 
-pub fn restart_week() {
-  @store.change(saved => saved.week = Week(saved.week.number))
-  begin_week()
+pub fn restart_week(seen: Week) {
+  if @store.change(saved => saved.restart_week(seen)) { begin_week() } else { say_outdated() }
+}
+
+fn say_outdated() {
+  toasts.show("Another tab has moved the week on, so its diary has been kept.")
 }
 
 fn begin_week() {

@@ -36,7 +36,7 @@ test "no control changes a week that the player wasn't looking at" {
   set_time_limit(120s)
   (tab, control) = each(Change.all).begin()
   (number, turn) = each((2, 3), (2, 10), (3, 0), (3, 9), (3, 28), (1, 28))
-  elsewhere = json.encode(SavedGame { week: week_at(number, turn), best_cloud: 40 })
+  elsewhere = json.encode(SavedGame(week: week_at(number, turn), best_cloud: 40))
   tab.store(:local, storage_key, elsewhere, is_heard: false)
   tab.click(control)
   wait(2s)

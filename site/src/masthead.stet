@@ -12,6 +12,7 @@ pub view Masthead() {
   var shows_help = false
 
   fn ask_to_restart() {
+    seen = copy game.week
     is_sure = await dialog.confirm(
       "Start this week again?",
       detail: "The dice refill, and this week's diary is torn out.",
@@ -19,7 +20,7 @@ pub view Masthead() {
       decline: "Keep going",
       is_destructive: true,
     )
-    if is_sure { game.restart_week() }
+    if is_sure { game.restart_week(seen) }
   }
 
   <header>

@@ -67,7 +67,7 @@ test "starting again keeps the week's number and the driest week" {
   tab.click("Start again")
   tab.click("Tear it out")
   expect json.decode<SavedGame>(tab.stored(:local, storage_key) else "")
-    == SavedGame { week: Week(3), best_cloud: 40 }
+    == SavedGame(week: Week(3), best_cloud: 40)
 }
 
 test "starting again doesn't tear out a week that another tab finished while it was asking" {
@@ -80,4 +80,5 @@ test "starting again doesn't tear out a week that another tab finished while it 
   roll(second)
   first.click("Tear it out")
   expect saved_week(first).is_over() and first.is_visible("Start week 2")
+  expect first.is_visible("Another tab has moved the week on, so its diary has been kept.")
 }

@@ -17,7 +17,7 @@ pub fn open_week(week: Week, best_cloud: CloudSize? = none) -> BrowserTab {
 
 // The page hears this as another tab's save.
 pub fn save_week(tab: BrowserTab, week: Week, best_cloud: CloudSize? = none) {
-  tab.store(:local, storage_key, json.encode(SavedGame { week, best_cloud }))
+  tab.store(:local, storage_key, json.encode(SavedGame(week: week, best_cloud: best_cloud)))
 }
 
 pub fn saved_week(tab: BrowserTab) -> Week {

@@ -5,10 +5,15 @@ import ./errands { Errand }
 import ./week { CloudSize, Week, WeekNumber }
 
 // `best_cloud` is the smallest cloud that an earlier week ended with.
-pub data SavedGame { week: Week = Week(1), best_cloud: CloudSize? = none }
+//
+// Each change is given the week that the player had `seen` when they chose it. If another tab has
+// moved the week on since, it changes nothing and returns false.
+pub type SavedGame { pub readonly week: Week, pub readonly best_cloud: CloudSize? }
 
-// Plays a turn that was chosen from `seen`. If another tab has moved the week on since, the chance
-// that was shown no longer holds, so this plays nothing and returns false.
+pub fn SavedGame.new(take week: Week = Week(1), best_cloud: CloudSize? = none) -> SavedGame {
+  SavedGame { week, best_cloud }
+}
+
 pub fn SavedGame.play(edit self, seen: Week, errand: Errand, throw: Throw) -> Bool {
   claim if succeeds { result == (old @week == seen) }
   claim if fails or not result { identical(self, old self) }
@@ -24,18 +29,33 @@ pub fn SavedGame.play(edit self, seen: Week, errand: Errand, throw: Throw) -> Bo
   true
 }
 
-pub fn SavedGame.start_next_week(edit self) {
+pub fn SavedGame.restart_week(edit self, seen: Week) -> Bool {
   spec before = old self
-  claim if not before.week.is_over() { identical(self, before) }
-  claim if before.week.is_over() {
+  claim result == (before.week == seen)
+  claim if not result { identical(self, before) }
+  claim if result {
+    @week.diary.is_empty() and @week.number == seen.number and @best_cloud == before.best_cloud
+  }
+
+  if @week != seen { return false }
+  @week = Week(@week.number)
+  true
+}
+
+pub fn SavedGame.start_next_week(edit self, seen: Week) -> Bool {
+  spec before = old self
+  claim result == (before.week == seen and before.week.is_over())
+  claim if not result { identical(self, before) }
+  claim if result {
     @week.diary.is_empty()
       and (@week.number == before.week.number + 1 or before.week.number == Int.max_value())
       and @best_cloud == min(before.week.cloud(), before.best_cloud else Int.max_value())
   }
 
-  if not @week.is_over() { return }
+  if @week != seen or not @week.is_over() { return false }
   @best_cloud = min(@week.cloud(), @best_cloud else @week.cloud())
   @week = Week(@week.next_number())
+  true
 }
 
 data Move { errand: Errand, throw: Throw }

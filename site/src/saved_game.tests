@@ -4,7 +4,7 @@ import ./helpers { idle, tuesday_morning }
 import ./page_helpers { faces_left, open_week, roll, storage_key }
 
 test "a week reads back as it was saved" {
-  saved = SavedGame { week: tuesday_morning() }
+  saved = SavedGame(week: tuesday_morning())
   expect json.try_decode<SavedGame>(json.encode(saved)) == saved
 }
 
@@ -111,14 +111,14 @@ test "two tabs share one week, and an errand that one has done isn't left picked
 
 test "only a finished week leads to the next, and the smallest cloud is remembered" {
   var saved = SavedGame { week: tuesday_morning(), best_cloud: 40 }
-  saved.start_next_week()
+  expect not saved.start_next_week(tuesday_morning())
   expect saved.week == tuesday_morning()
 
   idle(edit saved.week, 24)
   var worse = SavedGame { ..saved, best_cloud: 900 }
-  worse.start_next_week()
+  expect worse.start_next_week(saved.week)
   expect worse.best_cloud == saved.week.cloud()
-  saved.start_next_week()
+  expect saved.start_next_week(copy saved.week)
   expect saved == SavedGame { week: Week(2), best_cloud: 40 }
 }
 
@@ -135,7 +135,7 @@ test "two tabs that roll for the same errand at once only play it once" with tes
 }
 
 test "a roll that was chosen from an outdated week isn't played" {
-  var saved = SavedGame {}
+  var saved = SavedGame()
   expect saved.play(Week(1), :toast, Throw { pear: 6 })
   expect not saved.play(Week(1), :interview, Throw { pear: 1 })
   expect saved.week.turn() == 1
