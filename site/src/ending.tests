@@ -91,3 +91,15 @@ test "a week that wins everything ends with a wisp, a whole rainbow and a record
   expect tab.texts(css(".ending dd"))[..2] == ["4 of 4", "5 of 5"]
   expect tab.count(css(".epilogue .band")) == 5 and tab.count(css(".epilogue .rain")) == 0
 }
+
+// On a phone, this button appears just where Roll was.
+test "one more tap after the last roll doesn't throw away the diary" {
+  var week = Week(1)
+  idle(edit week, 27)
+  tab = open_week(week)
+  tab.click(css(".errand:last-child"))
+  roll(tab)
+  tab.click("Start week 2")
+  tab.reload()
+  expect tab.count(css(".strip .drawn")) == 28
+}
