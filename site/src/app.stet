@@ -24,6 +24,10 @@ claim before SavedGame.play(_, seen, _, played) {
 
 claim never uses Week.play except [SavedGame.play, SavedGame.from_stand_in]
 
+// A diary is only torn out once the player has said yes.
+claim before SavedGame.restart_week(_, _) { dialog.confirm returned true }
+claim before SavedGame.start_next_week(_, _) { dialog.confirm returned true }
+
 view Page() {
   var listener = shortcuts.Listener()
 
