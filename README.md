@@ -29,7 +29,7 @@ The cloud starts at 100%, and can't go below 0. Missing a deadline costs as much
 
 A week's number settles its errands and deadlines, but not its rolls. The browser keeps the current
 week and your smallest final cloud, and a reload doesn't take back a roll. Starting the next week
-replaces the diary. If a save is damaged, the game starts again from week 1. That means one that
+replaces the diary, so the page asks first. If a save is damaged, the game starts again from week 1. That means one that
 can't be read, or has a week below 1, a negative smallest cloud or a move that breaks the rules.
 Other edits to a save aren't noticed. The week after the largest number that a save can hold is week 1.
 
@@ -83,6 +83,8 @@ itself isn't a spare one. A full die needs six rolls, and is only let off when n
   it. A roll, a restart or a move to the next week changes nothing unless the saved week is the one
   that it was chosen from. Only a finished week leads to the next, which keeps the smaller of the two
   clouds, and starting again keeps the week's number and the smallest cloud.
+- Proved: the page only starts a week again, or starts the next, after a yes in its dialog. That rests
+  on Stet's experimental model of a page.
 - Checked at run time, on each load: that the week is at least 1, the smallest cloud isn't negative,
   and every move is allowed.
 - Only tested: that a good save does load, that a damaged one starts from week 1, that a reload

@@ -1,7 +1,7 @@
 import test_tabs { css, open_tab }
 import ./dice { Color, Throw }
 import ./helpers { idle, tuesday_morning }
-import ./page_helpers { faces_left, open_week, roll }
+import ./page_helpers { faces_left, open_week, roll, saved_week }
 
 with test_tabs
 
@@ -49,6 +49,11 @@ test "the week can be copied for a friend" {
 test "the next week starts afresh, can be played to its end, and remembers the last" {
   tab = open_week(finished_week())
   tab.click("Start week 2")
+  tab.click("Not yet")
+  expect tab.count(css(".strip .drawn")) == 28
+
+  tab.click("Start week 2")
+  tab.click("Tear it out")
   expect tab.texts(css(".meter")) == ["Cloud: 100%"] and faces_left(tab, :plum).size == 6
   expect tab.is_focused(css("#roll"))
   tab.reload()
@@ -102,4 +107,15 @@ test "one more tap after the last roll doesn't throw away the diary" {
   tab.click("Start week 2")
   tab.reload()
   expect tab.count(css(".strip .drawn")) == 28
+}
+
+test "two tabs that both say yes only start one new week" {
+  first = open_week(finished_week())
+  second = open_tab("/")
+  for tab in [first, second] { tab.click("Start week 2") }
+  second.click("Tear it out")
+  roll(second)
+  first.click("Tear it out")
+  expect saved_week(first).number == 2 and first.count(css(".strip .drawn")) == 1
+  expect first.is_visible("Another tab has moved the week on, so its diary has been kept.")
 }

@@ -27,7 +27,10 @@ fn Change.begin(self) -> (BrowserTab, Text) {
       tab.click("Start again")
       (tab, "Tear it out")
     }
-    :next_week => (tab, "Start week 3")
+    :next_week => {
+      tab.click("Start week 3")
+      (tab, "Tear it out")
+    }
   }
 }
 

@@ -82,6 +82,7 @@ test "the week with the largest number has an ending, and leads back to week 1" 
   idle(edit week, 28)
   tab = open_week(week)
   tab.click("Start week 1")
+  tab.click("Tear it out")
   roll(tab)
   expect tab.texts(css(".so-far")) == ["in week 1, the cloud has shrunk by 1%."]
 }
