@@ -25,5 +25,7 @@ pub fn run(wanted: Action) {
 fn choose_next_errand() {
   errands = game.week.open_appointments().map(it => it.errand) + game.week.pastimes()
   current = errands.find_where(errand => game.errand == errand) else -1
-  game.choose(errands[(current + 1) % errands.size])
+  next = errands[(current + 1) % errands.size]
+  game.choose(next)
+  if game.tumble is none { Window.scroll_into_view("errand-{next.name}") }
 }

@@ -17,6 +17,11 @@ h3 { margin-top: 0.2rem; color: var(--faint-ink); font: italic 0.95rem var(--fon
 /* The planner has the details, but on a phone it's usually scrolled out of sight. */
 .no-refill { display: none }
 
+/* The dice cover the bottom of a narrow window, and up to two cautions make them taller. */
+@media (width < 66rem) and (height >= 34rem) {
+  .errand { scroll-margin-bottom: 18rem }
+}
+
 @media (width < 42rem) {
   .errands { gap: 0.35rem }
   .errand { gap: 0.4rem; min-height: 3.1rem; padding: 0.2rem 0.5rem }
