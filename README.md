@@ -81,7 +81,8 @@ itself isn't a spare one. A full die needs six rolls, and is only let off when n
 **A save gives back the week that was saved.**
 - Proved: a save that loads has just the number, the moves and the smallest cloud that were read from
   it. A roll, a restart or a move to the next week changes nothing unless the saved week is the one
-  that it was chosen from. Only a finished week leads to the next, which keeps the smaller of the two
+  that it was chosen from. A fair roll of that week is accepted, and keeps its number and the smallest
+  cloud. Only a finished week leads to the next, which keeps the smaller of the two
   clouds, and starting again keeps the week's number and the smallest cloud.
 - Proved: the page only starts a week again, or starts the next, after a yes in its dialog. That rests
   on Stet's experimental model of a page.

@@ -17,6 +17,12 @@ pub fn SavedGame.new(take week: Week = Week(1), best_cloud: CloudSize? = none) -
 pub fn SavedGame.play(edit self, seen: Week, errand: Errand, throw: Throw) -> Bool {
   claim if succeeds { result == (old @week == seen) }
   claim if fails or not result { identical(self, old self) }
+  claim @week.number == old @week.number and @best_cloud == old @best_cloud
+
+  // Any roll of the saved week's dice, on an errand that's on offer, is accepted.
+  claim fails
+    == (old @week == seen
+      and not (seen.offers(errand) and throw != Throw {} and seen.dice.can_show(throw)))
   claim if succeeds and result {
     @week.diary.last() is some(entry)
       and @week.diary == seen.diary + [entry]
