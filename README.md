@@ -66,7 +66,9 @@ itself isn't a spare one. A full die needs six rolls, and is only let off when n
 - Proved: a die that isn't named can refill in time, even if it starts out full. Rolling it on trifles
   is allowed on each turn, and whatever it shows, it refills while the errand is still to come. That's
   about one die and one errand, and not about other deadlines on the way.
-- Only tested: that the page shows the warnings, with the right numbers.
+- Only tested: that all the dice that aren't named can refill together without missing another
+  deadline, if they're thrown on that errand too. And that the page shows the warnings, with the right
+  numbers.
 
 **Each errand with a deadline is tried or missed exactly once.**
 - Proved: every week has four big deals and five chores, all different, and no two are due on the

@@ -43,6 +43,31 @@ test "a die with no warning does refill in time, if it's rolled on every turn" (
   }
 }
 
+test "the dice with no warning all refill in time, without missing a deadline on the way" (
+  number: WeekNumber,
+  hands: List<u8>,
+) {
+  var week = Week(number)
+  for hand in hands[..min(hands.size, 27)] {
+    potter(edit week, [week.dice.throws(Color.all[..1 + hand % 3])[0]])
+  }
+
+  for appointment in pending(week).filter(it => it.due > week.turn()) {
+    var trial = copy week
+    var waiting = Color.all.filter(
+      color => not warnings(week).any(it => it.appointment == appointment and it.stuck.has(color))
+    )
+    while not waiting.is_empty() {
+      due_now = trial.open_appointments().first_where(it => it.due == trial.turn())
+      trial.play(due_now?.errand else trial.pastimes()[0], trial.dice.throws(waiting)[0])
+      waiting.retain(color => not trial.dice.die(color).is_full())
+    }
+
+    expect status(trial, appointment) is :upcoming | :open
+    expect trial.diary[week.turn()..].all(entry => entry.missed.is_empty())
+  }
+}
+
 // This is as tight as it gets. In week 7, the taxes open on turn 20 and are due on turn 24.
 test "a die with five faces left refills just in time for an errand that hasn't opened" {
   var week = Week(7)
