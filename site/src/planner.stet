@@ -77,7 +77,6 @@ pub proof fn no_false_alarms(now: Week, later: Week, warning: Warning, color: Co
   prove later.diary == now.diary + since
   prove later.dice.die(color).rolls.size == now.dice.die(color).rolls.size + rolls
   prove is_stuck(now.dice.die(color), warning.appointment.due - now.turn())
-  prove is_full_after(now.dice.die(color), now.dice.die(color).left.size)
   prove rolls < now.dice.die(color).left.size
 }
 
