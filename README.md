@@ -12,6 +12,20 @@ been tried in Chromium.
     stet prove          # proves the claims
     stet release        # writes the site to site/dist
 
+## Open questions for the owner
+
+- **Should the planner name a full die?** It does, since one roll would leave it unable to refill in
+  time. So every week opens with a warning. Leaving full dice out is quieter, but the warning then
+  comes only after that roll.
+- **Should finished diaries be kept?** Only the current week's is. "Copy my week" gives a summary, and
+  not the comic.
+- **Should a damaged save be explained, or partly rescued?** The game starts from week 1 without a
+  word, and forgets the smallest cloud. The old text is kept under `use-up-the-bad-luck.unread`, but
+  the page doesn't offer it. It could say so, and keep the moves up to the bad one.
+- **Is the browser's ordinary storage safe enough?** A browser that's killed can lose its last minute
+  of rolls, and if two tabs roll within a few milliseconds, one roll may be lost. Stet's `:unsent`
+  area would mend the first, but people's saves would have to be moved there.
+
 ## How to play
 
 A week has 28 turns. On each, pick an errand, pick one, two or three dice, and roll. By the keys,
@@ -29,9 +43,10 @@ The cloud starts at 100%, and can't go below 0. Missing a deadline costs as much
 
 A week's number settles its errands and deadlines, but not its rolls. The browser keeps the current
 week and your smallest final cloud, and a reload doesn't take back a roll. Starting the next week
-replaces the diary, so the page asks first. If a save is damaged, the game starts again from week 1. That means one that
-can't be read, or has a week below 1, a negative smallest cloud or a move that breaks the rules.
-Other edits to a save aren't noticed. The week after the largest number that a save can hold is week 1.
+replaces the diary, so the page asks first. If a save is damaged, the game starts again from week 1.
+That means one that can't be read, or has a week below 1, a negative smallest cloud or a move that
+breaks the rules. Other edits to a save aren't noticed. The week after the largest number that a save
+can hold is week 1.
 
 ## The rules that it keeps
 
@@ -82,19 +97,24 @@ itself isn't a spare one. A full die needs six rolls, and is only let off when n
 
 **A save gives back the week that was saved.**
 - Proved: a save that loads has just the number, the moves and the smallest cloud that were read from
-  it. A roll, a restart or a move to the next week changes nothing unless the saved week is the one
-  that it was chosen from. A fair roll of that week is accepted, and keeps its number and the smallest
-  cloud. Only a finished week leads to the next, which keeps the smaller of the two
-  clouds, and starting again keeps the week's number and the smallest cloud.
-- Proved: the page only starts a week again, or starts the next, after a yes in its dialog. That rests
-  on Stet's experimental model of a page.
+  it.
 - Checked at run time, on each load: that the week is at least 1, the smallest cloud isn't negative,
   and every move is allowed.
-- Only tested: that a good save does load, that a damaged one starts from week 1, that a reload
-  doesn't take back a roll, and that each control passes the week that the player saw. A browser has no lock on its
-  storage, so if two tabs roll within a few milliseconds of each other, one roll may be lost.
+- Only tested: that a week is written correctly, that a good save does load, that a damaged one starts
+  from week 1, and that a reload doesn't take back a roll.
 
-Which dice are sour or sweet is proved. The ending and the layout are only tested.
+**A diary is only torn out when the player has seen it and said yes.**
+- Proved: a roll, a restart or a move to the next week changes nothing unless the saved week is the
+  one that it was chosen from. A roll that the rules allow is then accepted. Rolling and starting again
+  keep the week's number and the smallest cloud. Only a finished week leads to the next, which keeps
+  the smaller of the two clouds.
+- Proved: the page only starts a week again, or starts the next, after a yes in a dialog. That rests
+  on Stet's experimental model of a page.
+- Only tested: that each control passes the week that the player saw, also with two tabs. No claim
+  would stop new code in game.stet from replacing the whole save.
+
+Which dice are sour or sweet is proved. The ending and the layout are only tested, as is that an
+errand can be seen when a key reaches it.
 One more test has two simple players try a hundred weeks. The one that drains its dice ends with a
 cloud of about 36% on average, and the one that rushes in with about 69%.
 
