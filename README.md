@@ -12,20 +12,6 @@ been tried in Chromium.
     stet prove          # proves the claims
     stet release        # writes the site to site/dist
 
-## Open questions for the owner
-
-- **Should the planner name a full die?** It does, since one roll would leave it unable to refill in
-  time. So every week opens with a warning. Leaving full dice out is quieter, but the warning then
-  comes only after that roll.
-- **Should finished diaries be kept?** Only the current week's is. "Copy my week" gives a summary, and
-  not the comic.
-- **Should a damaged save be explained, or partly rescued?** The game starts from week 1 without a
-  word, and forgets the smallest cloud. The old text is kept under `use-up-the-bad-luck.unread`, but
-  the page doesn't offer it. It could say so, and keep the moves up to the bad one.
-- **Is the browser's ordinary storage safe enough?** A browser that's killed can lose its last minute
-  of rolls, and if two tabs roll within a few milliseconds, one roll may be lost. Stet's `:unsent`
-  area would mend the first, but people's saves would have to be moved there.
-
 ## How to play
 
 A week has 28 turns. On each, pick an errand, pick one, two or three dice, and roll. By the keys,
@@ -41,12 +27,34 @@ E goes through the errands, 1, 2 and 3 pick up or put down the dice, and R rolls
 The cloud starts at 100%, and can't go below 0. Missing a deadline costs as much as a flop. A die is
 *sour* if its remaining faces average under 3.5, and *sweet* if they average 4 or more.
 
-A week's number settles its errands and deadlines, but not its rolls. The browser keeps the current
-week and your smallest final cloud, and a reload doesn't take back a roll. Starting the next week
-replaces the diary, so the page asks first. If a save is damaged, the game starts again from week 1.
-That means one that can't be read, or has a week below 1, a negative smallest cloud or a move that
-breaks the rules. Other edits to a save aren't noticed. The week after the largest number that a save
-can hold is week 1.
+The planner names each die that can't refill before a deadline, and the rolls that it needs. It names
+full dice too, so every week opens with a warning. Its tip about rolling away low faces shows until a
+week's first roll, and after that whenever there's no warning.
+
+A week's number settles its errands and deadlines, but not its rolls. The week after the largest
+number that a save can hold is week 1.
+
+## Saves
+
+The browser keeps the current week and your smallest final cloud, and a reload doesn't take back a
+roll. Finished diaries aren't kept: starting the next week replaces the diary, so the page asks first.
+Roll plays one fair throw, on any errand and with any dice, and never tears out a diary.
+
+A damaged save is rescued:
+- The week's number is kept if a good save could hold it. Otherwise it's week 1, with no moves.
+- The moves are kept in order, up to the first that can't be read or breaks the rules. If there's no
+  list of moves, none is kept.
+- The smallest cloud is kept if it's a whole number, 0 or more, whatever became of the rest.
+- Text that can't be read at all, such as a save that's cut off, gives a new game.
+
+A notice at the top of the page then says that the save was damaged, which week this is, and how many
+turns were kept. It doesn't block play, and stays until it's dismissed or the game next saves. That
+save puts the damaged text aside, under `use-up-the-bad-luck.unread`.
+
+There are some limits:
+- Saves are in the browser's ordinary storage. So a browser that's killed can lose its last minute of
+  rolls, and if two tabs roll within a few milliseconds, one roll may be lost.
+- An edit to a save that keeps within the rules isn't noticed.
 
 ## The rules that it keeps
 
