@@ -56,7 +56,10 @@ fn Model.warnings(self) -> List<Text> {
 
     if stuck.is_empty() { continue }
     pieces.push("{it.errand.short_title}: {spare.with_noun("turn", "turns")} to spare.")
-    for color in stuck { pieces.push("{color.label} needs {@faces[Int(color)].size}") }
+    for color in stuck {
+      rolls = @faces[Int(color)].size
+      pieces.push("{color.label} needs {rolls} {if rolls == 1 { "roll" } else { "rolls" }}")
+    }
   }
 
   pieces

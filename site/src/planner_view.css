@@ -1,6 +1,6 @@
 .planner {
   display: grid;
-  grid-template-columns: minmax(0, 1fr) 30rem;
+  grid-template-columns: minmax(0, 1fr) 36rem;
   border: var(--outline);
   border-radius: var(--radius);
   background: var(--sheet);

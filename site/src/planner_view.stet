@@ -75,16 +75,21 @@ view Warnings() {
       <p>"Your diary is below."</p>
     } else if @warnings.is_empty() {
       <h2><Icon name={icons.calendar_check}/>"No refill is out of reach"</h2>
-      <p>
-        "Roll away the low faces on trifles. Once a die has mostly high ones left, put it down, and save it for something that matters."
-      </p>
+      <Tip/>
     } else {
       <h2><Icon name={icons.triangle_alert}/>"Too few turns to reach a refill"</h2>
       <ul>
         for warning in @warnings key warning.appointment.errand { <WarningLine warning={warning}/> }
       </ul>
+      if game.week.turn() == 0 { <Tip/> }
     }
   </div>
+}
+
+view Tip() {
+  <p>
+    "Roll away the low faces on trifles. Once a die has mostly high ones left, put it down, and save it for something that matters."
+  </p>
 }
 
 view WarningLine(warning: Warning) {
@@ -103,5 +108,7 @@ view WarningLine(warning: Warning) {
 view StuckDie(color: Color) {
   live die = game.week.dice.die(color)
 
-  <span class="tag" class.bad={@die.flavor() == :sour}>"{color.label} needs {@die.left.size}"</span>
+  <span class="tag" class.bad={@die.flavor() == :sour}>
+    "{color.label} needs {@die.left.size.with_noun("roll", "rolls")}"
+  </span>
 }

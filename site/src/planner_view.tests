@@ -1,19 +1,26 @@
-import test_tabs { css, open_tab }
+import test_tabs { BrowserTab, css, open_tab }
 import ./dice { Throw }
+import ./die { all_faces }
 import ./helpers { idle, potter, tuesday_morning }
 import ./page_helpers { open_week, roll, save_week }
 import ./week { Week }
 
 with test_tabs
 
+fn shows_tip(tab: BrowserTab) -> Bool {
+  tab.has_text(css(".warnings"), "Roll away the low faces on trifles.")
+}
+
 test "the planner names each die that can't refill before each deadline" {
   tab = open_week(tuesday_morning())
   expect tab.is_visible("Too few turns to reach a refill")
   expect tab.texts(css(".shortfall > :first-child"))
     == ["Dentist: 0 turns to spare.", "Interview: 2 turns to spare."]
-  expect tab.texts(css(".shortfall:nth-child(1) .tag")) == ["Cherry needs 2", "Pear needs 3"]
-  expect tab.texts(css(".shortfall:nth-child(2) .tag")) == ["Pear needs 3", "Plum needs 6"]
-  expect tab.texts(css(".shortfall .bad")) == ["Pear needs 3", "Pear needs 3"]
+  expect tab.texts(css(".shortfall:nth-child(1) .tag"))
+    == ["Cherry needs 2 rolls", "Pear needs 3 rolls"]
+  expect tab.texts(css(".shortfall:nth-child(2) .tag"))
+    == ["Pear needs 3 rolls", "Plum needs 6 rolls"]
+  expect tab.texts(css(".shortfall .bad")) == ["Pear needs 3 rolls", "Pear needs 3 rolls"]
   tab.resize(390, 800)
   expect tab.texts(css(".errand:has(.no-refill) .title")) == ["See the dentist", "Job interview"]
 }
@@ -25,9 +32,9 @@ test "three deadlines close together each get their warning" {
   potter(edit week, [Throw { pear: 1 }])
   tab = open_week(week)
   expect tab.texts(css(".shortfall > *")) == [
-    "Parcel: 1 turn to spare.", "Cherry needs 6", "Pear needs 5", "Plum needs 3",
-    "Vet: 3 turns to spare.", "Cherry needs 6", "Pear needs 5",
-    "Cake: 4 turns to spare.", "Cherry needs 6", "Pear needs 5",
+    "Parcel: 1 turn to spare.", "Cherry needs 6 rolls", "Pear needs 5 rolls", "Plum needs 3 rolls",
+    "Vet: 3 turns to spare.", "Cherry needs 6 rolls", "Pear needs 5 rolls",
+    "Cake: 4 turns to spare.", "Cherry needs 6 rolls", "Pear needs 5 rolls",
   ]
 }
 
@@ -38,11 +45,11 @@ test "dice with time to refill get no warning, and a turn can bring one on" {
   week.play(:interview, Throw { cherry: 2 })
   idle(edit week, 2)
   tab = open_week(week)
-  expect tab.is_visible("No refill is out of reach")
+  expect tab.is_visible("No refill is out of reach") and shows_tip(tab)
   tab.click(css("#die-pear"))
   tab.click(css(".errand:last-child"))
   roll(tab)
-  expect tab.texts(css(".shortfall > *")) == ["Shelves: 5 turns to spare.", "Pear needs 6"]
+  expect tab.texts(css(".shortfall > *")) == ["Shelves: 5 turns to spare.", "Pear needs 6 rolls"]
 }
 
 test "the timeline shows how each appointment stands" {
@@ -71,12 +78,67 @@ test "on the turn that an errand is due, the marker is over the end of its bar" 
 // The dentist is due on turn 4. In week 2, the taxes open on turn 12 and are due on turn 16.
 test "a full die is named before it's rolled, if it couldn't then refill in time" {
   tab = open_tab("/")
-  expect tab.texts(css(".shortfall > *"))
-    == ["Dentist: 4 turns to spare.", "Cherry needs 6", "Pear needs 6", "Plum needs 6"]
+  expect tab.texts(css(".shortfall > *")) == [
+    "Dentist: 4 turns to spare.",
+    "Cherry needs 6 rolls",
+    "Pear needs 6 rolls",
+    "Plum needs 6 rolls",
+  ]
 
   var week = Week(2)
   idle(edit week, 11)
   save_week(tab, week)
   expect tab.texts(css(".shortfall:last-child > *"))
-    == ["Taxes: 5 turns to spare.", "Cherry needs 6", "Pear needs 6"]
+    == ["Taxes: 5 turns to spare.", "Cherry needs 6 rolls", "Pear needs 6 rolls"]
+}
+
+test "the tip shows beside the warnings until the first roll" {
+  tab = open_tab("/")
+  expect shows_tip(tab) and tab.count(css(".shortfall")) == 1
+  for die in ["#die-pear", "#die-plum"] { tab.click(css(die)) }
+  roll(tab)
+  expect not shows_tip(tab)
+  expect tab.texts(css(".shortfall > *")) == [
+    "Dentist: 3 turns to spare.",
+    "Cherry needs 5 rolls",
+    "Pear needs 6 rolls",
+    "Plum needs 6 rolls",
+    "Interview: 5 turns to spare.",
+    "Pear needs 6 rolls",
+    "Plum needs 6 rolls",
+  ]
+}
+
+test "the tip comes back with each week, and with one that's started again" {
+  (turns, control) = each((1, "Start again"), (28, "Start week 2"))
+  var week = Week(1)
+  idle(edit week, turns)
+  tab = open_week(week)
+  expect not shows_tip(tab)
+  tab.click(control)
+  tab.click("Tear it out")
+  expect shows_tip(tab)
+}
+
+test "a die with one face left needs 1 roll" {
+  var week = Week(1)
+  potter(edit week, all_faces[..5].map(face => Throw { cherry: face }))
+  potter(edit week, [Throw { pear: 1 }])
+  expect open_week(week).texts(css(".shortfall > *")) == [
+    "Interview: 0 turns to spare.", "Cherry needs 1 roll", "Pear needs 5 rolls",
+    "Shelves: 4 turns to spare.", "Pear needs 5 rolls", "Plum needs 6 rolls",
+  ]
+}
+
+test "three warnings that each name all the dice don't push the buttons down" {
+  tab = open_tab("/")
+  tab.resize(1060, 720)
+  top = tab.bounding_box(css(".board")).y
+  var week = Week(1)
+  potter(edit week, all_faces[..4].map(face => Throw { pear: face }))
+  potter(edit week, all_faces[4..].map(face => Throw { pear: face, plum: face }))
+  idle(edit week, 16)
+  save_week(tab, week)
+  expect tab.count(css(".shortfall .tag")) == 9
+  expect tab.bounding_box(css(".board")).y == top
 }
