@@ -11,18 +11,19 @@ import ./errand_list { ErrandList }
 import ./game
 import ./masthead { Masthead }
 import ./planner_view { Planner }
+import ./rescue { rescue }
 import ./roller { Roller }
 import ./saved_game { SavedGame }
 import ./stage { Stage }
 import ./week { Week }
 
 // Whichever handler plays a turn, the throw comes from a fair roll of that week's dice. The only
-// other way to play one is to load it from a save.
+// other way to play one is to load or rescue it from a save.
 claim before SavedGame.play(_, seen, _, played) {
   any Dice.roll(rolled, _) returned throw { identical(rolled, seen.dice) and throw == played }
 }
 
-claim never uses Week.play except [SavedGame.play, SavedGame.from_stand_in]
+claim never uses Week.play except [SavedGame.play, SavedGame.from_stand_in, rescue]
 
 // A diary is only torn out once the player has said yes.
 claim before SavedGame.restart_week(_, _) { dialog.confirm returned true }

@@ -64,7 +64,9 @@ pub fn SavedGame.start_next_week(edit self, seen: Week) -> Bool {
   true
 }
 
-data Move { errand: Errand, throw: Throw }
+pub data Move { errand: Errand, throw: Throw }
+pub Move is Json
+
 data Record { week: Int, moves: List<Move>, best_cloud: Int? = none }
 pub Record is Json
 
