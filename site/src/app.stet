@@ -3,6 +3,7 @@ import widgets/shortcuts
 import widgets/toasts
 import widgets/tooltips
 import ./commands
+import ./damage_notice { DamageNotice }
 import ./diary { Diary }
 import ./dice { Dice }
 import ./dice_tray { DiceTray }
@@ -13,6 +14,7 @@ import ./masthead { Masthead }
 import ./planner_view { Planner }
 import ./rescue { rescue }
 import ./roller { Roller }
+import ./save
 import ./saved_game { SavedGame }
 import ./stage { Stage }
 import ./week { Week }
@@ -37,6 +39,9 @@ view Page() {
       if @listener.press(event, commands.commands) is some(wanted) { commands.run(wanted) }
     }
   >
+    if save.shows_notice {
+      <DamageNotice week={save.current.week} on.dismiss={save.dismiss_notice()}/>
+    }
     <Masthead/>
     <Planner/>
     <div class="board">

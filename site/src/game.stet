@@ -1,20 +1,17 @@
 // The week that's being played, and what the player has picked for this turn.
-import storage
 import widgets/toasts
 import ./dice { Color, Throw }
 import ./errands { Errand }
-import ./saved_game { SavedGame }
+import ./save
 import ./week { Week }
-
-live store = storage.slot("use-up-the-bad-luck", SavedGame(), on.outside_change: @choice = none)
 
 // While the dice are rolling, the page goes on showing the week as it was `before`.
 pub data Tumble { before: Week, showing: Throw, has_landed: Bool }
 
 pub var tumble: Tumble? = none
 
-pub live week = @tumble?.before else @store.value.week
-pub live best_cloud = @store.value.best_cloud
+pub live week = @tumble?.before else save.current.week
+pub live best_cloud = save.current.best_cloud
 
 // The dice stay in the hand from turn to turn, but the errand has to be picked each time.
 pub var hand: List<Color> = Color.all
@@ -33,6 +30,8 @@ pub fn choose(errand: Errand) {
   if @tumble is none { @choice = errand }
 }
 
+pub fn forget_choice() { @choice = none }
+
 pub fn toggle(color: Color) {
   if @tumble is none {
     @hand = Color.all.filter(other => @hand.has(other) != (other == color))
@@ -48,7 +47,7 @@ pub action roll() {
   before = copy @week
   throw = before.dice.roll(@hand)
 
-  is_played = @store.change(saved => saved.play(before, chosen, throw))
+  is_played = save.apply(before, :play(chosen, throw))
   if is_played { await show_tumble(before, throw) }
   @choice = none
 }
@@ -67,11 +66,11 @@ fn show_tumble(before: Week, landing: Throw) {
 }
 
 pub fn start_next_week(seen: Week) {
-  if @store.change(saved => saved.start_next_week(seen)) { begin_week() } else { say_outdated() }
+  if save.apply(seen, :start_next_week) { begin_week() } else { say_outdated() }
 }
 
 pub fn restart_week(seen: Week) {
-  if @store.change(saved => saved.restart_week(seen)) { begin_week() } else { say_outdated() }
+  if save.apply(seen, :restart_week) { begin_week() } else { say_outdated() }
 }
 
 fn say_outdated() {

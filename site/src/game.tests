@@ -3,6 +3,7 @@ import test_tabs { BrowserTab, css, wait }
 import ./helpers { idle }
 import ./page_helpers { open_week, saved_week, storage_key }
 import ./week { WeekNumber }
+import ./saved_game { SavedGame }
 
 with test_tabs
 

@@ -62,18 +62,19 @@ test "a reload in mid-air doesn't take back a roll" with test_tabs {
   expect faces_left(tab, :cherry).size == 5
 }
 
-test "a damaged save starts again from week 1, with no driest week" with test_tabs {
+test "a damaged save with nothing else to keep starts its week afresh, with no driest week"
+    with test_tabs {
   tab = open_tab("/")
-  damaged = each(
-    `{"week":1,"moves":[{"err`,
-    `{"week":-5,"moves":[]}`,
-    `{"week":3,"moves":[],"best_cloud":-4}`,
+  (damaged, number) = each(
+    (`{"week":1,"moves":[{"err`, 1),
+    (`{"week":-5,"moves":[]}`, 1),
+    (`{"week":3,"moves":[],"best_cloud":-4}`, 3),
   )
   tab.store(:local, storage_key, damaged)
   tab.reload()
   roll(tab)
   expect faces_left(tab, :cherry).size == 5
-  expect tab.texts(css(".so-far")) == ["in week 1, the cloud has shrunk by 1%."]
+  expect tab.texts(css(".so-far")) == ["in week {number}, the cloud has shrunk by 1%."]
   expect json.decode<Record>(tab.stored(:local, storage_key) else "").best_cloud is none
 }
 

@@ -1,0 +1,76 @@
+// The game in the browser's storage. Every change to it goes through `apply`.
+import json
+import storage
+import ./dice { Throw }
+import ./errands { Errand }
+import ./game
+import ./rescue { rescue }
+import ./saved_game { SavedGame }
+import ./week { Week }
+
+const storage_key = "use-up-the-bad-luck"
+
+// The slot refuses damaged text, and puts it aside when it next saves. It doesn't say when such
+// text arrives, so that's watched for separately.
+live store = storage.slot(storage_key, SavedGame(), on.outside_change: game.forget_choice())
+live other_tabs = storage.watch(storage_key, on.outside_change: _ = look_for_new_damage())
+
+var damaged_text: Text? = read_damaged_text()
+
+// The damaged text can outlast a save, if the browser has no room.
+var has_saved_since_damage = false
+
+// What's left of a damaged save. It stands in for the slot's value until the game next saves.
+live rescued: SavedGame? = if @has_saved_since_damage {
+  none
+} else {
+  @damaged_text.map(text => rescue(text))
+}
+
+pub live current = @rescued else @store.value
+
+var is_notice_dismissed = false
+pub live shows_notice = @rescued is not none and not @is_notice_dismissed
+
+pub fn dismiss_notice() { @is_notice_dismissed = true }
+
+pub type Change = play(Errand, Throw) | restart_week | start_next_week
+
+// Returns false, and changes nothing, unless the saved week is the one that the player has `seen`.
+pub fn apply(seen: Week, change: Change) -> Bool {
+  if look_for_new_damage() { return false }
+  if @rescued is some(rescued) {
+    if rescued.week != seen { return false }
+    @store.set(rescued)
+    @has_saved_since_damage = true
+  }
+
+  is_changed = @store.change(saved => {
+    match change {
+      :play(errand, throw) => saved.play(seen, errand, throw)
+      :restart_week => saved.restart_week(seen)
+      :start_next_week => saved.start_next_week(seen)
+    }
+  })
+
+  _ = look_for_new_damage()
+  is_changed
+}
+
+fn read_damaged_text() -> Text? {
+  text = try Storage.get(:local, storage_key)
+  if json.try_decode<SavedGame>(text) is none { text } else { none }
+}
+
+// Brings `damaged_text` up to date. Returns true if there's damage that the page hasn't shown yet.
+fn look_for_new_damage() -> Bool {
+  text = read_damaged_text()
+  if text == @damaged_text { return false }
+  @damaged_text = text
+  if text is none { return false }
+
+  @has_saved_since_damage = false
+  @is_notice_dismissed = false
+  game.forget_choice()
+  true
+}

@@ -1,0 +1,182 @@
+import test_tabs { BrowserTab, css, open_tab, wait }
+import ./helpers { idle }
+import ./page_helpers { faces_left, open_week, roll, saved_week }
+
+with test_tabs
+
+const three_moves = `{"errand":"fern","throw":{"cherry":2}},{"errand":"tea","throw":{"cherry":5}},`
+  + `{"errand":"jar","throw":{"cherry":1}}`
+
+const repeated_face = `{"errand":"socks","throw":{"cherry":2}}`
+const dentist = `{"errand":"dentist","throw":{"pear":6}}`
+
+const three_kept = "Your save was damaged. This is week 7, and 3 turns were kept."
+
+fn save_text(week: Int = 7, moves: Str = three_moves, best_cloud: Int = 12) -> Text {
+  "\{\"week\":{week},\"moves\":[{moves}],\"best_cloud\":{best_cloud}}"
+}
+
+const damaged = save_text(moves: "{three_moves},{repeated_face},{dentist}")
+
+fn open_text(text: Str) -> BrowserTab {
+  tab = open_tab("/")
+  tab.store(:local, storage_key, text)
+  tab.reload()
+  tab
+}
+
+fn notices(tab: BrowserTab) -> List<Text> { tab.texts(css("#damage-notice p")) }
+fn panels(tab: BrowserTab) -> Int { tab.count(css(".strip .drawn")) }
+fn put_aside(tab: BrowserTab) -> Text? { tab.stored(:local, "{storage_key}.unread") }
+
+fn saved_best_cloud(tab: BrowserTab) -> Int? {
+  json.decode<SavedGame>(tab.stored(:local, storage_key) else "").best_cloud
+}
+
+fn sulk(tab: BrowserTab) {
+  tab.click(css(".errand:last-child"))
+  roll(tab)
+}
+
+test "a first visit and a good save get no notice" {
+  expect notices(open_tab("/")) == []
+  tab = open_text(save_text())
+  expect notices(tab) == [] and panels(tab) == 3
+  sulk(tab)
+  expect saved_best_cloud(tab) == 12 and put_aside(tab) is none
+}
+
+test "a save with a bad fourth move keeps three, and says so until the game next saves" {
+  fourth = each(
+    copy repeated_face,
+    `{"errand":"socks","throw":{"cherry":7}}`,
+    `{"errand":"juggling","throw":{"cherry":3}}`,
+  )
+  text = save_text(moves: "{three_moves},{fourth},{dentist}")
+  tab = open_text(text)
+  expect notices(tab) == [three_kept] and panels(tab) == 3
+  expect tab.texts(css(".blank")) == ["evening"] and tab.texts(css(".meter")) == ["Cloud: 101%"]
+  expect faces_left(tab, :cherry) == [3, 4, 6] and faces_left(tab, :pear).size == 6
+
+  wait(10m)
+  tab.click(css("#errand-socks"))
+  expect notices(tab) == [three_kept] and tab.texts(css(".when")) == ["Monday evening"]
+  roll(tab)
+  expect notices(tab) == [] and panels(tab) == 4
+  tab.reload()
+  expect notices(tab) == [] and panels(tab) == 4
+  expect saved_week(tab).number == 7 and saved_best_cloud(tab) == 12 and put_aside(tab) == text
+}
+
+test "a negative smallest cloud is forgotten, and the turns are kept" {
+  tab = open_text(save_text(best_cloud: -4))
+  expect notices(tab) == [three_kept] and panels(tab) == 3
+  sulk(tab)
+  expect saved_week(tab).turn() == 4 and saved_best_cloud(tab) is none
+}
+
+test "week 0 keeps only its smallest cloud, and text that can't be read keeps nothing" {
+  (text, best_cloud) = each((save_text(week: 0), some(12)), (`{"week":7,"mov`, none), ("", none))
+  tab = open_text(text)
+  expect notices(tab) == ["Your save was damaged. This is week 1, and no turn was kept."]
+  expect panels(tab) == 0
+  roll(tab)
+  tab.reload()
+  expect notices(tab) == [] and panels(tab) == 1 and put_aside(tab) == text
+  expect saved_week(tab).number == 1 and saved_best_cloud(tab) == best_cloud
+}
+
+test "a dismissed notice leaves the keys working, and comes back if nothing has been saved" {
+  tab = open_text(damaged)
+  tab.click("Dismiss")
+  expect notices(tab) == [] and panels(tab) == 3
+  tab.press("e")
+  expect tab.is_enabled(css("#roll"))
+  tab.reload()
+  expect notices(tab) == [three_kept]
+}
+
+// Week 1, started again, is just what the slot holds when it can't read a save.
+test "a rescued week can be started again, or lead to the next" {
+  (turns, kept, control, number) =
+    each((1, "1 turn was", "Start again", 1), (28, "28 turns were", "Start week 2", 2))
+  var week = Week(1)
+  idle(edit week, turns)
+  text = json.encode(SavedGame(week: week)).replace("]", ",null]")
+  tab = open_text(text)
+  expect notices(tab) == ["Your save was damaged. This is week 1, and {kept} kept."]
+  tab.click(control)
+  tab.click("Tear it out")
+  expect notices(tab) == []
+  tab.reload()
+  expect notices(tab) == [] and saved_week(tab) == Week(number) and put_aside(tab) == text
+}
+
+test "a rescued week goes on when the browser has no room, and is saved once it has" {
+  (text, turns) = each((copy damaged, 3), (`{"week":7,"mov`, 0))
+  tab = open_text(text)
+  tab.set_storage_full(true)
+  for _ in 0..2 { sulk(tab) }
+  expect panels(tab) == turns + 2 and tab.stored(:local, storage_key) == text
+  tab.set_storage_full(false)
+  sulk(tab)
+  expect saved_week(tab).turn() == turns + 3 and put_aside(tab) == text
+}
+
+test "two tabs that roll for one errand of a rescued week play it once, and both lose the notice" {
+  first = open_text(damaged)
+  second = open_tab("/")
+  for tab in [first, second] {
+    expect notices(tab) == [three_kept]
+    tab.click(css("#errand-socks"))
+  }
+
+  first.click(css("#roll"))
+  second.press_in(css("#roll"), "enter")
+  wait(2s)
+  for tab in [first, second] { expect notices(tab) == [] and panels(tab) == 4 }
+}
+
+test "a save that's damaged while the page is open is rescued too, each time" {
+  tab = open_tab("/")
+  tab.click(css("#errand-interview"))
+  for _ in 0..2 {
+    tab.store(:local, storage_key, damaged)
+    expect notices(tab) == [three_kept] and panels(tab) == 3 and tab.is_disabled("Pick an errand")
+    tab.click("Dismiss")
+    sulk(tab)
+    expect saved_week(tab).turn() == 4
+  }
+}
+
+test "a frozen tab doesn't save over damage until it has shown the notice" {
+  tab = open_text(each(save_text(), save_text(week: 2, moves: "")))
+  tab.store(:local, storage_key, damaged, is_heard: false)
+  sulk(tab)
+  expect notices(tab) == [three_kept] and tab.stored(:local, storage_key) == damaged
+  sulk(tab)
+  expect saved_week(tab).number == 7 and saved_week(tab).turn() == 4
+}
+
+test "a frozen tab doesn't put its rescued week over a newer save" {
+  tab = open_text(damaged)
+  newer = save_text(week: 8, moves: "")
+  tab.store(:local, storage_key, newer, is_heard: false)
+  sulk(tab)
+  expect tab.stored(:local, storage_key) == newer and notices(tab) == [] and panels(tab) == 0
+}
+
+test "in any window, scrolled or not, the notice is in sight and clear of the controls" {
+  set_time_limit(120s)
+  (width, height) = each((360, 640), (844, 390), (1280, 720))
+  tab = open_text(damaged)
+  tab.resize(width, height)
+  for control in ["h1", "#roll", "#errand-dentist"] {
+    if control != "h1" { tab.focus(css(control)) }
+    box = tab.bounding_box(css("#damage-notice"))
+    expect box.y >= 0.0 and box.y + box.height <= F64(height)
+    expect not box.overlaps(tab.bounding_box(css(control)))
+  }
+
+  expect not tab.overflows_horizontally(css("html"))
+}
