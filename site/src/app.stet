@@ -30,6 +30,10 @@ claim never uses Week.play except [SavedGame.play, SavedGame.from_stand_in, resc
 // A diary is only torn out once the player has said yes.
 claim before SavedGame.restart_week(_, _) { dialog.confirm returned true }
 claim before SavedGame.start_next_week(_, _) { dialog.confirm returned true }
+claim before save.store_change(_, change) { change is :play(_, _) or dialog.confirm returned true }
+
+// There's no other way to write to the save, or to remove it.
+claim never uses Storage except [Storage.get, save.store_change, save.store_rescue]
 
 view Page() {
   var listener = shortcuts.Listener()

@@ -1,4 +1,4 @@
-import test_tabs { css, open_tab }
+import test_tabs { css, open_tab, wait }
 import ./dice { Color, Throw }
 import ./helpers { idle, tuesday_morning }
 import ./page_helpers { faces_left, open_week, roll, saved_week }
@@ -118,4 +118,25 @@ test "two tabs that both say yes only start one new week" {
   first.click("Tear it out")
   expect saved_week(first).number == 2 and first.count(css(".strip .drawn")) == 1
   expect first.is_visible("Another tab has moved the week on, so its diary has been kept.")
+}
+
+test "a week that ends with no cloud stays, until the player says yes to the next" {
+  var week = Week(1)
+  for entry in charmed_week().diary[..27] { week.play(entry.errand, entry.throw) }
+  tab = open_week(week)
+  tab.click(css("#errand-{week.pastimes()[0].name}"))
+  expect tab.texts(css(".meter")) == ["Cloud: 0%"] and tab.texts(css(".forecast b")) == ["100%:"]
+  roll(tab)
+  for _ in 0..2 {
+    wait(10m)
+    tab.click("Start week 2")
+    tab.click("Not yet")
+    expect tab.texts(css("#verdict")) == ["Clear skies"] and tab.count(css(".strip .drawn")) == 28
+    expect tab.texts(css(".meter")) == ["Cloud: 0%"]
+    tab.reload()
+  }
+
+  tab.click("Start week 2")
+  tab.click("Tear it out")
+  expect saved_week(tab) == Week(2)
 }

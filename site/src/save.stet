@@ -1,18 +1,17 @@
 // The game in the browser's storage. Every change to it goes through `apply`.
 import json
 import storage
-import ./dice { Throw }
-import ./errands { Errand }
 import ./game
 import ./rescue { rescue }
-import ./saved_game { SavedGame }
+import ./saved_game { Change, SavedGame }
 import ./week { Week }
 
 const storage_key = "use-up-the-bad-luck"
+const new_game = SavedGame()
 
 // The slot refuses damaged text, and puts it aside when it next saves. It doesn't say when such
 // text arrives, so that's watched for separately.
-live store = storage.slot(storage_key, SavedGame(), on.outside_change: game.forget_choice())
+live store = storage.slot(storage_key, new_game, on.outside_change: game.forget_choice())
 live other_tabs = storage.watch(storage_key, on.outside_change: _ = look_for_new_damage())
 
 var damaged_text: Text? = read_damaged_text()
@@ -34,27 +33,32 @@ pub live shows_notice = @rescued is not none and not @is_notice_dismissed
 
 pub fn dismiss_notice() { @is_notice_dismissed = true }
 
-pub type Change = play(Errand, Throw) | restart_week | start_next_week
-
 // Returns false, and changes nothing, unless the saved week is the one that the player has `seen`.
 pub fn apply(seen: Week, change: Change) -> Bool {
   if look_for_new_damage() { return false }
   if @rescued is some(rescued) {
     if rescued.week != seen { return false }
-    @store.set(rescued)
+    store_rescue()
     @has_saved_since_damage = true
   }
 
-  is_changed = @store.change(saved => {
-    match change {
-      :play(errand, throw) => saved.play(seen, errand, throw)
-      :restart_week => saved.restart_week(seen)
-      :start_next_week => saved.start_next_week(seen)
-    }
-  })
-
+  is_changed = store_change(seen, change)
   _ = look_for_new_damage()
   is_changed
+}
+
+// app.stet lets only these two write to storage. A claim can't see into a slot, so keep each to the
+// one line that hands it a proved function's work.
+fn store_change(seen: Week, change: Change) -> Bool {
+  claim never uses SavedGame.new
+
+  @store.change(saved => saved.apply(seen, change))
+}
+
+fn store_rescue() {
+  claim never uses SavedGame.new except [rescue]
+
+  if read_damaged_text() is some(text) { @store.set(rescue(text)) }
 }
 
 fn read_damaged_text() -> Text? {

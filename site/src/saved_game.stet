@@ -14,6 +14,22 @@ pub fn SavedGame.new(take week: Week = Week(1), best_cloud: CloudSize? = none) -
   SavedGame { week, best_cloud }
 }
 
+pub type Change = play(Errand, Throw) | restart_week | start_next_week
+
+pub fn SavedGame.apply(edit self, seen: Week, change: Change) -> Bool {
+  // Only the two changes that the player is asked about can replace the week or drop a turn.
+  claim if change is not :restart_week | :start_next_week {
+    @week.number == old @week.number
+      and every turn, entry in old @week.diary { @week.diary.get(turn) == entry }
+  }
+
+  match change {
+    :play(errand, throw) => @play(seen, errand, throw)
+    :restart_week => @restart_week(seen)
+    :start_next_week => @start_next_week(seen)
+  }
+}
+
 pub fn SavedGame.play(edit self, seen: Week, errand: Errand, throw: Throw) -> Bool {
   claim if succeeds { result == (old @week == seen) }
   claim if fails or not result { identical(self, old self) }
@@ -73,6 +89,11 @@ pub Record is Json
 // A week is saved as its moves. Loading plays them again, so it rejects any that break the rules.
 pub SavedGame is StandIn {
   fn stand_in(self) -> Record {
+    claim result.week == @week.number and result.best_cloud == @best_cloud
+    claim result.moves.size == @week.diary.size and every turn, entry in @week.diary {
+      result.moves[turn] == Move { errand: entry.errand, throw: entry.throw }
+    }
+
     moves = @week.diary.map(entry => Move { errand: entry.errand, throw: entry.throw })
     Record { week: @week.number, moves, best_cloud: @best_cloud }
   }
