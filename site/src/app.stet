@@ -10,6 +10,7 @@ import ./dice_tray { DiceTray }
 import ./ending { Ending }
 import ./errand_list { ErrandList }
 import ./game
+import ./luck { Luck, RandomLuck }
 import ./masthead { Masthead }
 import ./planner_view { Planner }
 import ./rescue { rescue }
@@ -18,6 +19,8 @@ import ./save
 import ./saved_game { SavedGame }
 import ./stage { Stage }
 import ./week { Week }
+
+with Luck = RandomLuck {}
 
 // Whichever handler plays a turn, the throw comes from a fair roll of that week's dice. The only
 // other way to play one is to load or rescue it from a save.

@@ -1,6 +1,7 @@
 // The three dice together, and the ways in which a handful of them can land.
 import json { Json }
 import ./die { Die, Face }
+import ./luck { Luck }
 import ./pairs { has_no_repeats, pairs }
 
 pub table Color | label: Str {
@@ -99,13 +100,13 @@ pub fn Dice.throws(self, hand: [Color]) -> List<Throw> {
 pub fn Dice.roll(self, hand: [Color]) -> Throw {
   // It draws just one random number, and each throw has exactly one number that leads to it. So if
   // the numbers are equally likely, the throws are too.
-  claim Random.below.calls.size == 1
-  claim any Random.below(limit) returned drawn {
+  claim Luck.below.calls.size == 1
+  claim any Luck.below(limit) returned drawn {
     limit == @throws(hand).size and result == @throws(hand)[drawn]
   }
 
   throws = @throws(hand)
-  throws[Random.below(throws.size)]
+  throws[Luck.below(throws.size)]
 }
 
 fn Dice.landings(self, color: Color, hand: [Color]) -> List<Face?> {

@@ -1,4 +1,7 @@
 import ./helpers { dice_with }
+import ./luck { RandomLuck }
+
+with Luck = RandomLuck {}
 
 test "a hand lands in every combination of its remaining faces" {
   dice = dice_with([1, 5], [2, 3, 4], [6])
