@@ -3,6 +3,7 @@ import widgets/shortcuts
 import widgets/toasts
 import widgets/tooltips
 import ./commands
+import ./cup { Cup }
 import ./damage_notice { DamageNotice }
 import ./diary { Diary }
 import ./dice { Dice }
@@ -29,6 +30,9 @@ claim before SavedGame.play(_, seen, _, played) {
 }
 
 claim never uses Week.play except [SavedGame.play, SavedGame.from_stand_in, rescue]
+
+// Nothing sees that throw until it's being saved, so it can't be the better or the worse of two.
+claim never uses Cup.lift except [save.store_change]
 
 // A diary is only torn out once the player has said yes.
 claim before SavedGame.restart_week(_, _) { dialog.confirm returned true }

@@ -1,5 +1,6 @@
 // The week that's being played, and what the player has picked for this turn.
 import widgets/toasts
+import ./cup { Cup }
 import ./dice { Color, Throw }
 import ./errands { Errand }
 import ./save
@@ -45,10 +46,13 @@ pub action roll() {
   chosen = @errand else return
   if @hand.is_empty() { return }
   before = copy @week
-  throw = before.dice.roll(@hand)
+  cup = Cup(before.dice, @hand)
 
-  is_played = save.apply(before, :play(chosen, throw))
-  if is_played { await show_tumble(before, throw) }
+  is_played = save.apply(before, :play(chosen, cup))
+  if is_played {
+    await show_tumble(before, save.current.week.diary[before.turn()].throw)
+  }
+
   @choice = none
 }
 

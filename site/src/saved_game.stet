@@ -1,5 +1,6 @@
 // What the browser keeps between visits.
 import json { Json }
+import ./cup { Cup }
 import ./dice { Throw }
 import ./errands { Errand }
 import ./week { CloudSize, Week, WeekNumber }
@@ -14,7 +15,7 @@ pub fn SavedGame.new(take week: Week = Week(1), best_cloud: CloudSize? = none) -
   SavedGame { week, best_cloud }
 }
 
-pub type Change = play(Errand, Throw) | restart_week | start_next_week
+pub type Change = play(Errand, Cup) | restart_week | start_next_week
 
 pub fn SavedGame.apply(edit self, seen: Week, change: Change) -> Bool {
   // Only the two changes that the player is asked about can replace the week or drop a turn.
@@ -24,7 +25,7 @@ pub fn SavedGame.apply(edit self, seen: Week, change: Change) -> Bool {
   }
 
   match change {
-    :play(errand, throw) => @play(seen, errand, throw)
+    :play(errand, cup) => @play(seen, errand, cup.lift())
     :restart_week => @restart_week(seen)
     :start_next_week => @start_next_week(seen)
   }
