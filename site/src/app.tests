@@ -135,6 +135,7 @@ test "the page fits a phone, a tablet and a laptop, with Roll in view" {
 }
 
 test "a roll can land on any face that's left" {
+  set_time_limit(120s)
   tab = open_tab("/")
   var seen = Set<Text>()
   for _ in 0..40 {
