@@ -49,7 +49,9 @@ A damaged save is rescued:
 
 A notice at the top of the page then says that the save was damaged, which week this is, and how many
 turns were kept. It doesn't block play, and stays until it's dismissed or the game next saves. That
-save puts the damaged text aside, under `use-up-the-bad-luck.unread`.
+save puts the damaged text aside, under `use-up-the-bad-luck.unread`. Until then a reload brings the
+notice back, even if it was dismissed. A save that's damaged while the page is open is rescued too,
+and nothing is saved over it until the notice has been shown.
 
 There are some limits:
 - Saves are in the browser's ordinary storage. So a browser that's killed can lose its last minute of
@@ -77,9 +79,13 @@ cloud with a plain model.
   leads to it. Any of those throws can be played on an errand that's on offer, and the diary then
   records the same chance. The page only plays a throw that came from such a roll of that week's
   dice, or from a save. That last proof rests on Stet's experimental model of a page.
+- Checked by the compiler: no code can lift the cup on a throw until the turn is being saved. So it
+  can't look at one and roll again, for any errand, dice or state of the week.
 - Assumed: that the browser's random numbers are equally likely.
-- Only tested: that the page shows each errand its own chance, and that Roll plays its first roll of
-  the dice in the hand, on the errand that was picked. One test counts the throws of 120 presses.
+- Only tested: that the page shows each errand its own chance, and that Roll throws the dice in the
+  hand, on the errand that was picked. These tests choose the numbers that are drawn. They try the
+  lowest and the highest throw for all 25 errands with all seven hands, and all 216 for one interview.
+  Another counts the throws of 120 presses with the browser's own numbers.
 
 **The planner warns when a deadline leaves too few turns to reach a refill.** The turn of the errand
 itself isn't a spare one. A full die needs six rolls, and is only let off when no turn is left to spare.
@@ -91,7 +97,7 @@ itself isn't a spare one. A full die needs six rolls, and is only let off when n
   about one die and one errand, and not about other deadlines on the way.
 - Only tested: that all the dice that aren't named can refill together without missing another
   deadline, if they're thrown on that errand too. And that the page shows the warnings, with the right
-  numbers.
+  numbers, and the tip.
 
 **Each errand with a deadline is tried or missed exactly once.**
 - Proved: every week has four big deals and five chores, all different, and no two are due on the
@@ -104,12 +110,20 @@ itself isn't a spare one. A full die needs six rolls, and is only let off when n
   on dealing the same errands.
 
 **A save gives back the week that was saved.**
-- Proved: a save that loads has just the number, the moves and the smallest cloud that were read from
-  it.
+- Proved: what's written has the week's number, all its moves and the smallest cloud. A save that
+  loads has just the ones that were read from it.
 - Checked at run time, on each load: that the week is at least 1, the smallest cloud isn't negative,
   and every move is allowed.
-- Only tested: that a week is written correctly, that a good save does load, that a damaged one starts
-  from week 1, and that a reload doesn't take back a roll.
+- Only tested: turning those into text and back, that a good save does load, with no notice, and that
+  a reload doesn't take back a roll.
+
+**A rescued week has only the first moves of its save, each within the rules, and as many as it can.
+Nothing is dropped without telling the player.**
+- Proved: of the parts that were read, the week's number and the smallest cloud are kept just when
+  they're good. The diary has the first moves in order, and with a good number it only stops at one
+  that couldn't be read or breaks the rules. The rules above about dice and deadlines hold for it too.
+- Only tested: reading those parts from the text, the notice, and putting the text aside, also with
+  two tabs or no room to save.
 
 **A diary is only torn out when the player has seen it and said yes.**
 - Proved: a roll, a restart or a move to the next week changes nothing unless the saved week is the
@@ -117,9 +131,12 @@ itself isn't a spare one. A full die needs six rolls, and is only let off when n
   keep the week's number and the smallest cloud. Only a finished week leads to the next, which keeps
   the smaller of the two clouds.
 - Proved: the page only starts a week again, or starts the next, after a yes in a dialog. That rests
-  on Stet's experimental model of a page.
-- Only tested: that each control passes the week that the player saw, also with two tabs. No claim
-  would stop new code in game.stet from replacing the whole save.
+  on Stet's experimental model of a page. Any other change keeps the week's number and every turn.
+- Checked by the compiler: only two one-line functions in save.stet can write to the browser's storage
+  or remove anything from it. One saves those changes, and the other saves a damaged save's rescue.
+- Only tested: that each control passes the week that the player saw, also with two tabs, and that a
+  yes is only used for what it was asked about. So are those two lines themselves, since a claim can't
+  see into Stet's storage slot. Read any edit to them with care.
 
 Which dice are sour or sweet is proved. The ending and the layout are only tested, as is that an
 errand can be seen when a key reaches it.
@@ -132,9 +149,9 @@ It's all in site/src, with each file's tests and styles beside it.
 
 | Part | Files |
 |-|-|
-| The rules, with no page in them | die, dice, pairs, odds, calendar, errands, agenda, week, planner, report |
-| The state | game, saved_game, commands |
-| The views | app, masthead, planner_view, stage, errand_list, dice_tray, die_face, roller, ending, diary, frame |
+| The rules, with no page in them | die, dice, luck, cup, pairs, odds, calendar, errands, agenda, week, planner, report, rescue |
+| The state | game, save, saved_game, commands |
+| The views | app, damage_notice, masthead, planner_view, stage, errand_list, dice_tray, die_face, roller, ending, diary, frame |
 | The words and the drawings | stories, words, art/ |
 
 A save is a week's number and its moves, which are played again on loading. So changing how weeks
@@ -144,4 +161,5 @@ reason. model.tests has the plain model, which must stay apart from the rules th
 The page uses Stet's look, icons, dialog, toasts, tooltips and shortcuts. It keeps to light colors,
 like a printed comic. It leaves out extra/sortable, since errands are picked one at a time as the dice
 change and there's no list to reorder, and extra/data_table, since the planner is a timeline and the
-errands are buttons.
+errands are buttons. The notice about a damaged save isn't a toast, since that would cover Roll on a
+phone, and can't be taken down when the game saves.
