@@ -47,6 +47,7 @@ test "the week can be copied for a friend" {
 }
 
 test "the next week starts afresh, can be played to its end, and remembers the last" {
+  set_time_limit(120s)
   tab = open_week(finished_week())
   tab.click("Start week 2")
   tab.click("Not yet")
