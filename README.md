@@ -15,7 +15,8 @@ been tried in Chromium.
 ## How to play
 
 A week has 28 turns. On each, pick an errand, pick one, two or three dice, and roll. By the keys,
-E goes through the errands, 1, 2 and 3 pick up or put down the dice, and R rolls.
+E goes through the errands, 1, 2 and 3 pick up or put down the dice, H gives a hint, and R rolls.
+The page always names the week's number and, until the week is over, the turn to play.
 
 | Errand | Needs | Cloud, if it goes well | If it flops | When |
 |-|-|-|-|-|
@@ -28,11 +29,48 @@ The cloud starts at 100%, and can't go below 0. Missing a deadline costs as much
 *sour* if its remaining faces average under 3.5, and *sweet* if they average 4 or more.
 
 The planner names each die that can't refill before a deadline, and the rolls that it needs. It names
-full dice too, so every week opens with a warning. Its tip about rolling away low faces shows until a
-week's first roll, and after that whenever there's no warning.
+full dice too, so every week opens with a warning. Its tip about which dice are worth draining shows
+until a week's first roll, and after that whenever there's no warning.
 
 A week's number settles its errands and deadlines, but not its rolls. The week after the largest
 number that a save can hold is week 1.
+
+### Draining
+
+A die is *worth draining* for an errand if it has a 1, 2 or 3 left, and no more faces left than there
+are turns to spare. To *drain* is to roll just those dice each turn, deciding afresh, until there are
+none, and then try the errand with all three. The *drained chance* is how often that wins. Like the
+warnings, it ignores other deadlines.
+
+Whichever dice are picked, each open big deal and chore shows its drained chance, if that beats its
+chance now with all three dice. Both are rounded first. Otherwise it says that draining won't help,
+and it's *ready*, unless its chance with all three is 0%.
+
+### Hints
+
+Hints are a rule of thumb, not the best play. Hint picks an errand and dice, and says why. It takes
+the first of these that applies:
+
+1. An errand that's due on this turn, with all three dice.
+2. A big deal that's ready, the earliest due, with all three.
+3. The next errand due, if it's ready, with all three. One that hasn't opened isn't ready.
+4. The dice worth draining for the next errand due, open or not. If there are none, the die whose
+   remaining faces average lowest, with ties going to Cherry, then Pear. They go on the trifle or the
+   sulk, whichever does better on average by its stakes and exact chance. A tie goes to the trifle.
+
+With no deadline left, Hint says so and changes no pick. It does nothing while the dice tumble, or
+once the week is over. Its sentence is brought into view, and goes when the pick or the turn changes,
+also from another tab.
+
+### The diary and the ending
+
+Each trifle and sulk has three captions for going well, and three for a flop. Each three are used in
+rotation, starting afresh with each week.
+
+The ending lists the nine errands by deadline, each as won, flopped or missed, with the chance that
+was taken. One that was tried while it showed a drained chance is marked as *rushed*, with that chance,
+even if it was won. Beside the big deals won is the number expected: the sum of the exact chances that
+were taken on big deals, to one decimal, with halves rounded up.
 
 ## Saves
 
