@@ -28,6 +28,8 @@ pub fn Die.new() -> Die {
 
 pub fn Die.is_full(self) -> Bool { @left.size == 6 }
 
+pub fn Die.has_low_face(self) -> Bool { @left.any(face => face <= 3) }
+
 // Records that the die came up `face`. Spending the last face refills it.
 pub fn Die.spend(edit self, face: Face) {
   require @left.has(face)
