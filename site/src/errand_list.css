@@ -9,6 +9,9 @@ h3 { margin-top: 0.2rem; color: var(--faint-ink); font: italic 0.95rem var(--fon
 .big .title { font-size: 1.1rem; font-weight: 800 }
 .terms { color: var(--faint-ink); font-size: 0.78rem; line-height: 1.25 }
 .terms b { color: var(--ink) }
+.outlook { color: var(--faint-ink); font-size: 0.82rem; font-weight: 700; line-height: 1.2 }
+.outlook b { color: #2a4fb8 }
+.outlook.ready { color: var(--good) }
 
 .odds { display: grid; justify-items: end; min-width: 3.8rem; line-height: 1.15 }
 .chance { font-size: 1.35rem; font-weight: 800; font-variant-numeric: tabular-nums }
@@ -28,6 +31,7 @@ h3 { margin-top: 0.2rem; color: var(--faint-ink); font: italic 0.95rem var(--fon
   .errand .thumbnail { width: 2.2rem }
   .big .title { font-size: 0.95rem }
   .terms { font-size: 0.72rem }
+  .outlook { font-size: 0.76rem }
   .odds { min-width: 3rem }
   .chance { font-size: 1.15rem }
   .no-refill { display: inline; align-self: center; width: 0.95rem; color: #9a6200 }

@@ -50,6 +50,7 @@ view ErrandTile(errand: Errand, due: Turn?) {
         <b>"Roll {goal_text(errand.goal)}. "</b>
         "Cloud −{errand.kind.reward}, or +{errand.kind.risk} if it flops."
       </span>
+      if due is not none { <Outlook errand={errand}/> }
     </span>
     <Chance errand={errand} shows_all_three={due is not none}/>
   </button>
@@ -60,6 +61,19 @@ view Deadline(due: Turn) {
 
   <span class="tag" class.bad={@turns <= 2} data-tip="Due {turn_name(due)}">
     if @turns == 1 { "Last chance" } else { "{@turns} turns left" }
+  </span>
+}
+
+// Whether to try now or drain first. It doesn't depend on the dice in the hand.
+view Outlook(errand: Errand) {
+  live is_ready = game.week.is_ready(errand)
+
+  <span class="outlook" class.ready={@is_ready}>
+    match game.week.drained_chance(errand) {
+      some(percent) => <b>"{percent}% if you drain first"</b>
+      none if @is_ready => "Ready: draining won't help"
+      none => "Draining won't help"
+    }
   </span>
 }
 

@@ -1,8 +1,57 @@
-import test_tabs { BrowserTab, css }
-import ./helpers { tuesday_morning }
+import test_tabs { BrowserTab, css, open_tab }
+import ./helpers {
+  drained_dice, fives_and_sixes, hopeless_interview, sour_dice, sure_interview, tuesday_morning,
+  uneven_dice, week_after,
+}
 import ./page_helpers { open_week }
 
 with test_tabs
+
+const ready = "Ready: draining won't help"
+
+// An errand's chance with the dice in the hand, and what it says about draining.
+fn outlook(tab: BrowserTab, errand: Str) -> List<Text> {
+  tab.texts(css("#errand-{errand} .chance")) + tab.texts(css("#errand-{errand} .outlook"))
+}
+
+test "an appointment says whether draining would help, whichever dice are picked" {
+  tab = open_tab("/")
+  expect outlook(tab, "dentist") == ["84%", ready]
+  expect outlook(tab, "interview") == ["26%", "56% if you drain first"]
+  for die in ["#die-cherry", "#die-plum", "#die-pear"] {
+    tab.click(css(die))
+    expect tab.texts(css(".outlook")) == [ready, "56% if you drain first"]
+  }
+}
+
+test "a drained chance counts on just the dice that can refill in time, and as often as they can" {
+  expect outlook(open_week(uneven_dice()), "interview") == ["16%", "42% if you drain first"]
+
+  tab = open_week(sour_dice())
+  expect outlook(tab, "bookcase") == ["0%", "63% if you drain first"]
+  expect outlook(tab, "speech") == ["0%", "69% if you drain first"]
+}
+
+test "with no low face left, every open appointment is ready" {
+  tab = open_week(drained_dice())
+  expect outlook(tab, "dentist") == ["100%", ready] and outlook(tab, "interview") == ["96%", ready]
+
+  later = open_week(fives_and_sixes())
+  for errand in ["dentist", "interview", "bookcase", "speech"] {
+    expect outlook(later, errand) == ["100%", ready]
+  }
+}
+
+test "a drained chance that's worse isn't shown, and a hopeless errand isn't ready" {
+  expect outlook(open_week(sure_interview()), "interview") == ["100%", ready]
+  expect outlook(open_week(hopeless_interview()), "interview") == ["0%", "Draining won't help"]
+}
+
+// It's 144 of 216 now, and 145 of 216 drained.
+test "draining doesn't help if both chances round to the same percent" {
+  tab = open_week(week_after([(:toast, 1, 1, 2), (:crossword, 2, 2, 3), (:fern, 5, 3, 0)]))
+  expect outlook(tab, "interview") == ["67%", ready]
+}
 
 test "an errand that Tab reaches isn't hidden behind the dice" {
   tab = open_week(tuesday_morning())

@@ -1,5 +1,6 @@
 import ./dice { Dice, Throw }
 import ./die { Die, Face, all_faces }
+import ./errands { Errand }
 import ./week { Week }
 
 // A die that has just these faces left.
@@ -35,4 +36,49 @@ pub fn tuesday_morning() -> Week {
   week.play(:record, Throw { cherry: 3 })
   week.play(:crossword, Throw { cherry: 4, pear: 5 })
   week
+}
+
+// Plays the first week's opening turns. Each has Cherry's, Pear's and Plum's faces, with 0 for a die
+// that wasn't rolled.
+pub fn week_after(moves: [(Errand, Int, Int, Int)]) -> Week {
+  var week = Week(1)
+  for (errand, cherry, pear, plum) in moves {
+    week.play(errand, Throw { cherry: Face.of(cherry), pear: Face.of(pear), plum: Face.of(plum) })
+  }
+
+  week
+}
+
+// Monday evening. Cherry has 3, 4 and 6 left, Plum has 1, 2 and 3, and Pear has only spent its 2.
+pub fn uneven_dice() -> Week {
+  week_after([(:dentist, 1, 2, 6), (:toast, 2, 0, 5), (:crossword, 5, 0, 4)])
+}
+
+// Monday evening. Each die has 4, 5 and 6 left.
+pub fn drained_dice() -> Week {
+  week_after([(:toast, 1, 1, 1), (:crossword, 2, 2, 2), (:fern, 3, 3, 3)])
+}
+
+// The turn after that, when the dentist is due. Each die has 5 and 6 left.
+pub fn fives_and_sixes() -> Week {
+  week_after([(:toast, 1, 1, 1), (:crossword, 2, 2, 2), (:fern, 3, 3, 3), (:jar, 4, 4, 4)])
+}
+
+// Tuesday lunchtime, with one turn to spare for the interview. The dice have just 3, 5 and 5.
+pub fn sure_interview() -> Week {
+  week_after([
+    (:dentist, 6, 6, 6), (:toast, 1, 1, 1), (:crossword, 2, 2, 2), (:fern, 4, 3, 3), (:jar, 5, 4, 4),
+  ])
+}
+
+// The same, but each die has just a 4.
+pub fn hopeless_interview() -> Week {
+  week_after([
+    (:dentist, 6, 6, 6), (:toast, 1, 1, 1), (:crossword, 2, 2, 2), (:fern, 3, 3, 3), (:jar, 5, 5, 5),
+  ])
+}
+
+// Tuesday morning, with the dentist and the interview done. Each die has 2 and 3 left.
+pub fn sour_dice() -> Week {
+  week_after([(:dentist, 4, 4, 4), (:interview, 5, 5, 5), (:toast, 6, 6, 6), (:crossword, 1, 1, 1)])
 }

@@ -2,6 +2,7 @@
 import ./agenda { Agenda, Appointment }
 import ./calendar { turns_a_week }
 import ./dice { Color, Dice, Throw }
+import ./draining { drained_odds }
 import ./errands { Errand, Kind }
 import ./odds { Odds }
 
@@ -135,6 +136,35 @@ pub fn Week.odds(self, errand: Errand, hand: [Color]) -> Odds {
   claim result.wins == @dice.throws(hand).count(throw => errand.goal.is_met(throw.total()))
 
   Odds.of_goal(errand.goal, @dice, hand)
+}
+
+// The percent that an open appointment shows as its drained chance, if draining would help.
+pub fn Week.drained_chance(self, errand: Errand) -> Int? {
+  claim every it in @open_appointments() {
+    if it.errand == errand {
+      drained = drained_odds(errand.goal, @dice, it.due - @turn()).percent()
+      result == if drained > @odds(errand, Color.all).percent() { some(drained) } else { none }
+    }
+  }
+
+  claim result is none or any it in @open_appointments() { it.errand == errand }
+
+  appointment = try @open_appointments().first_where(it => it.errand == errand)
+  drained = drained_odds(errand.goal, @dice, appointment.due - @turn()).percent()
+  if drained > @odds(errand, Color.all).percent() { drained } else { none }
+}
+
+// Whether it's an open appointment that can be won now, and that draining won't help.
+pub fn Week.is_ready(self, errand: Errand) -> Bool {
+  claim result
+    == (errand.kind is :big | :chore
+      and @offers(errand)
+      and @drained_chance(errand) is none
+      and any throw in @dice.throws(Color.all) { errand.goal.is_met(throw.total()) })
+
+  @open_appointments().any(it => it.errand == errand)
+    and @drained_chance(errand) is none
+    and @odds(errand, Color.all).percent() > 0
 }
 
 pub type Refusal = not_on_offer | no_dice | spent_face
