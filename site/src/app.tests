@@ -1,6 +1,6 @@
 import test_tabs { css, open_tab, wait }
 import ./dice { Throw }
-import ./helpers { idle, tuesday_morning }
+import ./helpers { idle, tuesday_morning, uneven_dice }
 import ./page_helpers { faces_left, open_week, roll, save_week, saved_week }
 import ./week { Entry, Week }
 
@@ -53,7 +53,7 @@ test "every chance is counted from just the faces that are drawn" {
   tab = open_week(tuesday_morning())
   tab.click(css("#die-plum"))
   expect faces_left(tab, :cherry) == [5, 6] and faces_left(tab, :pear) == [1, 2, 6]
-  expect tab.texts(css(".die .tag")) == ["Sweet: save it", "Sour: drain it", "Full"]
+  expect tab.texts(css(".die .tag")) == ["Sweet", "Sour", "Full"]
   expect tab.texts(css(".refill")) == ["Refills in 2 rolls", "Refills in 3 rolls"]
 
   // The totals are 6, 7, 7, 8, 11 and 12. The goals are 8, 13, 10, 12 and 3 or more, and 6 or less.
@@ -61,6 +61,12 @@ test "every chance is counted from just the faces that are drawn" {
 
   // Plum then takes those totals to 13 in 0, 1, 1, 2, 5 and 6 ways, which is 15 of 36.
   expect tab.texts(css("#errand-interview .all-three")) == ["all 3: 42%"]
+}
+
+test "a die's tag only says how it tastes, since a sweet one may be worth draining" {
+  tab = open_week(uneven_dice())
+  expect faces_left(tab, :cherry) == [3, 4, 6]
+  expect tab.texts(css(".die .tag")) == ["Sweet", "So-so", "Sour"]
 }
 
 test "a roll that would miss a deadline says so first" {

@@ -14,11 +14,11 @@ pub view DiceTray() {
   </section>
 }
 
-table advice(flavor: Flavor) -> Str {
+table flavor_text(flavor: Flavor) -> Str {
   :fresh    => "Full"
-  :sour     => "Sour: drain it"
+  :sour     => "Sour"
   :middling => "So-so"
-  :sweet    => "Sweet: save it"
+  :sweet    => "Sweet"
 }
 
 view DieTile(color: Color, die: Die) {
@@ -39,7 +39,7 @@ view DieTile(color: Color, die: Die) {
     <span class="name">
       <strong>{color.label}</strong>
       <span class="tag" class.good={@flavor == :sweet} class.bad={@flavor == :sour}>
-        if @is_refilled { "Refilled!" } else { {advice(@flavor)} }
+        if @is_refilled { "Refilled!" } else { {flavor_text(@flavor)} }
       </span>
       if not die.is_full() {
         <span class="refill">"Refills in {die.left.size.with_noun("roll", "rolls")}"</span>

@@ -46,7 +46,7 @@ pub fn Die.spend(edit self, face: Face) {
 }
 
 // An ordinary die averages three and a half. A sour one is worse than that, and a sweet one
-// averages at least four, which is about where saving it beats rolling on.
+// averages at least four. That doesn't say which are worth draining.
 pub type Flavor = fresh | sour | middling | sweet
 
 pub fn Die.flavor(self) -> Flavor {

@@ -63,10 +63,14 @@ view Help(on.close) {
         </li>
         <li>
           <b>"Trifles are cheap. "</b>
-          "Roll your sour dice on them until they turn sweet or refill. For a sulk, you even want a low total."
+          "Use them to drain your dice. For a sulk, you even want a low total."
         </li>
         <li>
-          <b>"Deadlines are not. "</b>
+          <b>"Which dice are worth draining? "</b>
+          "Those with a 1, 2 or 3 left, even sweet ones, and no more faces left than there are turns to spare before the errand. Roll just those each turn until there are none, and then try it with all three. The errand shows the chance that this gives, if it helps."
+        </li>
+        <li>
+          <b>"Deadlines matter. "</b>
           "A big deal or a chore gets one try, and missing it costs as much as a flop. The planner warns you when a die can't refill in time. A full one would need six rolls."
         </li>
       </ul>

@@ -47,6 +47,14 @@ test "no dice are rolled behind the rules" {
   expect not tab.is_visible("How to use up bad luck") and tab.count(css(".drawn")) == 0
 }
 
+test "the rules teach which dice are worth draining" {
+  tab = open_tab("/")
+  tab.click("How to play")
+  for words in ["worth draining", "a 1, 2 or 3 left", "no more faces left than there are turns"] {
+    expect tab.has_text(css(".help"), words)
+  }
+}
+
 test "starting again asks first, and then clears the week and the errand that was picked" {
   tab = open_week(tuesday_morning())
   tab.click(css("#errand-speech"))

@@ -88,7 +88,7 @@ view Warnings() {
 
 view Tip() {
   <p>
-    "Roll away the low faces on trifles. Once a die has mostly high ones left, put it down, and save it for something that matters."
+    "A die is worth draining if it has a 1, 2 or 3 left, and no more faces left than there are turns to spare. Roll those dice on trifles and sulks."
   </p>
 }
 

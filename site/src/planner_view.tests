@@ -8,7 +8,10 @@ import ./week { Week }
 with test_tabs
 
 fn shows_tip(tab: BrowserTab) -> Bool {
-  tab.has_text(css(".warnings"), "Roll away the low faces on trifles.")
+  tab.has_text(
+    css(".warnings"),
+    "worth draining if it has a 1, 2 or 3 left, and no more faces left than there are turns to spare",
+  )
 }
 
 test "the planner names each die that can't refill before each deadline" {
