@@ -1,10 +1,11 @@
-// The game only works if draining the dice pays, so two plain players each try a hundred weeks.
+// The game only works if draining the dice pays, so some plain players each try many weeks.
 import random
 import ./dice { Color }
 import ./errands { Errand }
+import ./hint { hint_for }
 import ./week { Week }
 
-type Player = hasty | sulker
+type Player = hasty | sulker | hinted
 
 // Does whatever is most urgent at once, with all three dice.
 fn hasty_choice(week: Week) -> (Errand, List<Color>) {
@@ -32,22 +33,44 @@ fn sulker_choice(week: Week) -> (Errand, List<Color>) {
   (week.pastimes().max_by(errand => week.odds(errand, poor).wins) else panic("no pastime"), poor)
 }
 
-fn final_cloud(player: Player, number: Int) -> Int {
+fn hinted_choice(week: Week) -> (Errand, List<Color>) {
+  hint = hint_for(week) else return hasty_choice(week)
+  (hint.errand, hint.hand)
+}
+
+fn played_week(player: Player, number: Int) -> Week {
   var week = Week(number), rng = random.new(-number)
   while not week.is_over() {
-    (errand, hand) = if player == :hasty { hasty_choice(week) } else { sulker_choice(week) }
+    (errand, hand) = match player {
+      :hasty => hasty_choice(week)
+      :sulker => sulker_choice(week)
+      :hinted => hinted_choice(week)
+    }
+
     week.play(errand, rng.choice(week.dice.throws(hand)) else panic("no throw"))
   }
 
-  week.cloud()
+  week
 }
 
 test "wasting bad rolls on trifles leaves a much smaller cloud than rushing in" {
   var hasty = 0, sulker = 0
   for number in 1..=100 {
-    hasty += final_cloud(:hasty, number)
-    sulker += final_cloud(:sulker, number)
+    hasty += played_week(:hasty, number).cloud()
+    sulker += played_week(:sulker, number).cloud()
   }
 
   expect hasty / 100 > 65 and sulker / 100 < 40
+}
+
+// The owner's simulation won 63%. Over 4,000 big deals, that has a standard deviation of about 30.
+test "following every hint misses no deadline, and wins about 63% of the big deals" {
+  var won = 0
+  for number in 1..=1000 {
+    diary = played_week(:hinted, number).diary
+    expect diary.all(entry => entry.missed.is_empty())
+    won += diary.count(entry => entry.errand.kind == :big and entry.is_won())
+  }
+
+  expect 2420 <= won <= 2620
 }

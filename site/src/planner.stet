@@ -35,6 +35,16 @@ fn pending(week: Week) -> List<Appointment> {
   week.agenda.appointments.filter(it => status(week, it) is :upcoming | :open)
 }
 
+// The first deadline that's still to come, whether or not its errand has opened.
+pub fn next_due(week: Week) -> Appointment? {
+  claim (result is none) == pending(week).is_empty()
+  claim if result is some(next) {
+    pending(week).has(next) and every it in pending(week) { next.due <= it.due }
+  }
+
+  week.agenda.appointments.first_where(it => status(week, it) is :upcoming | :open)
+}
+
 // `stuck` has the dice that can't refill before the appointment is due.
 pub data Warning { appointment: Appointment, stuck: List<Color> }
 
