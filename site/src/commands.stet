@@ -3,13 +3,14 @@ import widgets/shortcuts { Command }
 import ./dice { Color }
 import ./game
 
-pub type Action = next_errand | toggle(Color) | roll
+pub type Action = next_errand | toggle(Color) | hint | roll
 
 pub const commands: List<Command<Action>> = [
   Command { id: :next_errand, label: "Pick the next errand", keys: "e" },
   Command { id: :toggle(:cherry), label: "Pick up or put down Cherry", keys: "1" },
   Command { id: :toggle(:pear), label: "Pick up or put down Pear", keys: "2" },
   Command { id: :toggle(:plum), label: "Pick up or put down Plum", keys: "3" },
+  Command { id: :hint, label: "Give a hint", keys: "h" },
   Command { id: :roll, label: "Roll", keys: "r" },
 ]
 
@@ -18,6 +19,7 @@ pub fn run(wanted: Action) {
   match wanted {
     :next_errand => choose_next_errand()
     :toggle(color) => game.toggle(color)
+    :hint => game.give_hint()
     :roll => game.roll()
   }
 }

@@ -3,6 +3,9 @@ import widgets/toasts
 import ./cup { Cup }
 import ./dice { Color, Throw }
 import ./errands { Errand }
+import ./hint { hint_for }
+import ./hint_words { explain }
+import ./luck { Luck }
 import ./save
 import ./week { Week }
 
@@ -25,18 +28,44 @@ pub live errand: Errand? = if @choice is none and @week.turn() == 0 {
   @choice
 }
 
+// What the last hint said, until the pick or the turn changes.
+pub var hint_sentence: Text? = none
+
 pub live can_roll = @errand is not none and not @hand.is_empty() and @tumble is none
 
 pub fn choose(errand: Errand) {
-  if @tumble is none { @choice = errand }
+  if @tumble is not none { return }
+  if @errand != errand { @hint_sentence = none }
+  @choice = errand
 }
 
-pub fn forget_choice() { @choice = none }
+pub fn forget_choice() {
+  @choice = none
+  @hint_sentence = none
+}
 
 pub fn toggle(color: Color) {
   if @tumble is none {
     @hand = Color.all.filter(other => @hand.has(other) != (other == color))
+    @hint_sentence = none
   }
+}
+
+pub fn give_hint() {
+  claim never uses Luck
+  claim never uses Random
+  claim never uses Storage
+
+  if @tumble is not none or @week.is_over() { return }
+  given = hint_for(@week)
+  if given is some(hint) {
+    @choice = hint.errand
+    @hand = hint.hand
+    Window.scroll_into_view("errand-{hint.errand.name}")
+  }
+
+  @hint_sentence = explain(@week, given)
+  Window.scroll_into_view("hint-sentence")
 }
 
 // The roll is saved before it's shown, so a reload in mid-air can't take it back.
@@ -45,6 +74,7 @@ pub action roll() {
 
   chosen = @errand else return
   if @hand.is_empty() { return }
+  @hint_sentence = none
   before = copy @week
   cup = Cup(before.dice, @hand)
 
@@ -83,6 +113,6 @@ fn say_outdated() {
 
 fn begin_week() {
   @hand = Color.all
-  @choice = none
+  forget_choice()
   Window.focus("roll")
 }

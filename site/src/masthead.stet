@@ -73,6 +73,10 @@ view Help(on.close) {
           <b>"Deadlines matter. "</b>
           "A big deal or a chore gets one try, and missing it costs as much as a flop. The planner warns you when a die can't refill in time. A full one would need six rolls."
         </li>
+        <li>
+          <b>"Stuck? "</b>
+          "Hint picks an errand and dice for you. It's a rule of thumb, not the best play."
+        </li>
       </ul>
       <shortcuts.Sheet commands={commands}/>
       <button class="primary" on.click={on.close()}>"Fine"</button>

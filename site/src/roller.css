@@ -1,4 +1,6 @@
 .roller { display: grid; gap: 0.4rem }
+.buttons { display: grid; grid-template-columns: auto minmax(0, 1fr); gap: 0.6rem }
+#hint { display: flex; align-items: center; gap: 0.3rem; padding: 0 0.7rem; font-weight: 800 }
 
 #roll {
   justify-content: center;
@@ -12,13 +14,25 @@
 
 #roll:active { translate: 3px 3px; box-shadow: 1px 1px 0 var(--ink) }
 
-#roll[aria-disabled="true"] {
+:is(#hint, #roll)[aria-disabled="true"] {
   border-style: dashed;
   color: var(--faint-ink);
   background: transparent;
   box-shadow: none;
   opacity: 1;
   cursor: default;
+}
+
+/* It's there even when it's empty, so that a screen reader hears it change. */
+#hint-sentence:not(.given) { position: absolute }
+
+.given {
+  scroll-margin-block: 0.5rem;
+  padding: 0.3rem 0.6rem;
+  border-radius: 6px;
+  background: var(--mist);
+  font-size: 0.88rem;
+  line-height: 1.25;
 }
 
 .forecast { font-size: 0.88rem; text-align: center }
@@ -40,6 +54,7 @@ text { fill: var(--faint-ink); font-size: 10.5px; text-anchor: middle }
 .wins text { fill: var(--good); font-weight: 800 }
 
 @media (width < 66rem) {
-  #roll { order: 1; padding: 0.5rem }
+  .buttons { order: 1 }
+  #roll { padding: 0.5rem }
   .spread, .forecast { display: none }
 }

@@ -1,4 +1,5 @@
-// The Roll button, and what it's about to do.
+// The Hint and Roll buttons, and what a roll is about to do.
+import icons { Icon }
 import ./errands { Errand }
 import ./game
 import ./odds { Goal, highest_total, spread }
@@ -6,15 +7,28 @@ import ./words { goal_text }
 
 pub view Roller() {
   <section class="roller" aria-label="Roll">
-    // A button that was really disabled would drop the keyboard's focus after every roll.
-    <button id="roll" class="plain tile" aria-disabled={not game.can_roll} on.click={game.roll()}>
-      match game.errand {
-        _ if game.tumble is not none => "Rolling…"
-        none => "Pick an errand"
-        some(_) if game.hand.is_empty() => "Pick at least one die"
-        some(errand) => "Roll: {errand.title}"
-      }
-    </button>
+    <div class="buttons">
+      // A button that was really disabled would drop the keyboard's focus after every roll.
+      <button
+        id="hint"
+        class="plain tile"
+        aria-disabled={game.tumble is not none}
+        on.click={game.give_hint()}
+      >
+        <Icon name={icons.lightbulb}/>"Hint"
+      </button>
+      <button id="roll" class="plain tile" aria-disabled={not game.can_roll} on.click={game.roll()}>
+        match game.errand {
+          _ if game.tumble is not none => "Rolling…"
+          none => "Pick an errand"
+          some(_) if game.hand.is_empty() => "Pick at least one die"
+          some(errand) => "Roll: {errand.title}"
+        }
+      </button>
+    </div>
+    <p id="hint-sentence" class.given={game.hint_sentence is not none} role="status">
+      {game.hint_sentence else ""}
+    </p>
     if game.errand is some(errand) and not game.hand.is_empty() { <Forecast errand={errand}/> }
   </section>
 }
