@@ -55,6 +55,8 @@ h2 { font-size: 1.05rem; font-weight: 800 }
   font-size: 0.85rem;
 }
 
+.this-turn { font-size: 0.88rem; font-weight: 800 }
+
 /* A card that can be picked up. */
 .tile {
   width: 100%;

@@ -19,6 +19,24 @@ test "Monday starts with toast, and the chances are those of ordinary dice" {
   expect tab.texts(css("#roll")) == ["Roll: Make toast"]
 }
 
+test "the page names the week and the turn to play, also while it shows the last roll" {
+  tab = open_tab("/")
+  expect tab.texts(css(".this-turn")) == ["Week 1, Monday morning"]
+  roll(tab)
+  expect tab.texts(css(".this-turn")) == ["Week 1, Monday lunchtime"]
+  expect tab.texts(css(".when")) == ["Monday morning"]
+  save_week(tab, uneven_dice())
+  expect tab.texts(css(".this-turn")) == ["Week 1, Monday evening"]
+
+  var week = Week(40)
+  idle(edit week, 27)
+  save_week(tab, week)
+  expect tab.texts(css(".this-turn")) == ["Week 40, Sunday evening"]
+  tab.click(css(".errand:last-child"))
+  roll(tab)
+  expect tab.texts(css(".this-turn")) == ["Week 40 is over"]
+}
+
 test "the chances follow the dice in the hand" {
   tab = open_tab("/")
   tab.click(css("#die-pear"))

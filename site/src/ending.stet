@@ -32,6 +32,7 @@ pub view Ending(week: Week) {
 
   <section class="ending" aria-labelledby="verdict">
     <header>
+      <p class="this-turn">"Week {week.number} is over"</p>
       <h2 id="verdict" tabindex="-1" autofocus>{verdict(week.cloud()).title}</h2>
       <p class="outcome">
         "The cloud has {shrinkage(week.cloud())}. "

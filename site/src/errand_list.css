@@ -1,4 +1,5 @@
 .errands { display: grid; gap: 0.5rem; outline: none }
+header { display: flex; flex-wrap: wrap; align-items: center; justify-content: space-between; gap: 0 0.5rem }
 h3 { margin-top: 0.2rem; color: var(--faint-ink); font: italic 0.95rem var(--font-story) }
 
 .errand { display: flex; align-items: center; gap: 0.55rem; min-height: 3.7rem; padding: 0.3rem 0.65rem }

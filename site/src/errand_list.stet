@@ -10,7 +10,10 @@ import ./words { goal_text }
 
 pub view ErrandList() {
   <section class="errands" aria-labelledby="errands-title" tabindex="-1">
-    <h2 id="errands-title" class="step"><span class="step-number">"1"</span>"Pick an errand"</h2>
+    <header>
+      <h2 id="errands-title" class="step"><span class="step-number">"1"</span>"Pick an errand"</h2>
+      <p class="this-turn">"Week {game.week.number}, {turn_name(game.week.turn())}"</p>
+    </header>
     for appointment in game.week.open_appointments() {
       <ErrandTile errand={appointment.errand} due={appointment.due}/>
     }

@@ -1,7 +1,6 @@
 // Hints, as the page gives them.
 import json
 import test_tabs { BrowserTab, css, open_tab, wait }
-import ./dice { Throw }
 import ./helpers {
   drained_dice, fives_and_sixes, hopeless_interview, idle, sour_dice, sure_interview, uneven_dice,
   week_after,
