@@ -36,7 +36,9 @@ main {
 }
 
 @media (width < 42rem) {
-  .board { grid-template-columns: minmax(0, 1fr) }
+  main { gap: 0.6rem; padding-top: 0.35rem }
+  .board { grid-template-columns: minmax(0, 1fr); gap: 0.5rem }
+  .throwing { padding-block: 0.45rem 0.55rem }
 }
 
 @media (height < 34rem) {

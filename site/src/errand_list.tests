@@ -1,4 +1,4 @@
-import test_tabs { BrowserTab, css, open_tab }
+import test_tabs { BrowserTab, css, open_blank_tab, open_tab }
 import ./helpers {
   drained_dice, fives_and_sixes, hopeless_interview, sour_dice, sure_interview, tuesday_morning,
   uneven_dice, week_after,
@@ -67,6 +67,27 @@ fn is_in_sight(tab: BrowserTab, target: Str, window_height: Int) -> Bool {
   box.y > -1.0
     and box.y + box.height < F64(window_height + 1)
     and not box.overlaps(tab.bounding_box(css(".throwing")))
+}
+
+test "on a phone, a first visit shows a whole errand, the dice, Hint and Roll without scrolling" {
+  tab = open_blank_tab()
+  if each(true, false) { tab.add_touch_screen() }
+  tab.resize(390, 800)
+  tab.visit("/")
+  expect tab.bounding_box(css("h1")).y >= 0.0 and not tab.overflows_horizontally(css("html"))
+  for target in [".this-turn", "#errand-dentist"] { expect is_in_sight(tab, css(target), 800) }
+  for target in ["#die-cherry", "#die-pear", "#die-plum", "#hint", "#roll"] {
+    box = tab.bounding_box(css(target))
+    expect box.y > 0.0 and box.y + box.height <= 800.0
+  }
+}
+
+test "on a phone, the errand that a hint picks isn't hidden behind its sentence" {
+  (width, height) = each((390, 800), (360, 640))
+  tab = open_week(uneven_dice())
+  tab.resize(width, height)
+  tab.click("Hint")
+  expect is_in_sight(tab, css("#errand-fern"), height)
 }
 
 // The dentist is due, so picking another errand adds a caution, which makes the dice's bar taller.

@@ -15,7 +15,9 @@ header p { flex: 1; max-width: 31rem; font: italic 1.02rem / 1.25 var(--font-sto
 }
 
 @media (width < 42rem) {
-  header { justify-content: center; text-align: center }
-  header p { order: 0; font-size: 0.92rem }
+  header { justify-content: center; row-gap: 0; text-align: center }
+  h1 { width: 16rem }
+  header p { order: 0; font-size: 0.82rem; line-height: 1.2 }
   .tools { margin: 0 0 -0.6rem }
+  .tools button { height: 1.9rem; min-height: 0 }
 }

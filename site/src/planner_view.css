@@ -79,8 +79,11 @@
 }
 
 @media (width < 42rem) {
-  .bar { gap: 1px; margin: 0 1px; padding: 0 2px; font-size: 0.68rem }
+  .bar { gap: 1px; margin: 0 1px; padding: 0 2px; font-size: 0.68rem; line-height: 0.85rem }
+  .bars { row-gap: 2px; padding-block: 0.2rem }
+  .days span { line-height: 1.2rem }
+  .now { top: 1.2rem }
   .bar :global(svg) { width: 0.65rem }
-  .warnings { padding-inline: 0.55rem }
-  .warnings p { font-size: 0.88rem }
+  .warnings { padding: 0.25rem 0.55rem 0.35rem }
+  .warnings p { margin-top: 0.2rem; font-size: 0.82rem; line-height: 1.2 }
 }

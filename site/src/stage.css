@@ -68,10 +68,10 @@
 /* On a phone the caption goes beside the picture, so that a whole turn fits on the screen. */
 @media (width < 42rem) {
   .stage { font-size: 0.78rem }
-  .stage :global(.frame) { grid-template: auto / 52% 48%; align-items: stretch }
-  .stage :global(.frame .comic) { height: 100%; min-height: 9.6rem }
+  .stage :global(.frame) { grid-template: auto / 45% 55%; align-items: stretch }
+  .stage :global(.frame .comic) { height: 100%; min-height: 7.6rem }
   .stage :global(.frame figcaption) { position: static; border-top: none; border-inline-start: var(--outline); padding: 0.4em 0.55em }
-  .stage :global(.frame .tag) { right: 50%; bottom: 2.3rem }
+  .stage :global(.frame .tag) { right: 57%; bottom: 2.3rem }
   .when { left: -0.3rem; font-size: 0.68rem }
   .tumble { inset: 0; aspect-ratio: auto; font-size: 2.4rem }
   .meter { padding: 0.15rem 0.6rem }
