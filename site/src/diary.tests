@@ -1,7 +1,8 @@
-import test_tabs { css, open_tab }
+import test_tabs { BrowserTab, css, open_tab }
 import ./dice { Color, Throw }
-import ./helpers { tuesday_morning }
+import ./helpers { idle, tuesday_morning, week_of_trifles }
 import ./page_helpers { faces_left, open_week, roll }
+import ./week { Week }
 
 with test_tabs
 
@@ -43,4 +44,38 @@ test "the faces that the diary draws are the ones that the dice have lost" {
     shown = tab.attribute(css(".diary [data-die={color.name}] .face"), "aria-label")
     expect faces_left(tab, color) == [1, 2, 3, 4, 5, 6].filter(face => "{face}" != shown)
   }
+}
+
+fn toast_captions(tab: BrowserTab) -> List<Text> {
+  tab.texts(css(".diary .caption"))
+    .filter(text => text.starts_with("Make toast. "))
+    .map(text => text.replace("Make toast. ", ""))
+}
+
+const good_toast: List<Text> = [
+  "Golden. Ate it quickly, before it became soup.",
+  "Both sides, evenly. I have peaked early.",
+  "Dropped it, and it landed butter side up. Suspicious.",
+]
+
+test "toast that goes well four times has three captions and then the first, also after a reload" {
+  tab = open_week(week_of_trifles())
+  expect toast_captions(tab) == good_toast + good_toast[..1]
+  captions = tab.texts(css(".diary .caption"))
+  tab.reload()
+  expect tab.texts(css(".diary .caption")) == captions
+}
+
+// Toast comes round every seven turns, when Plum shows 1, 2, 3 and 4.
+test "each outcome has its own rotation, and the stage has the diary's caption" {
+  var week = Week(1)
+  idle(edit week, 22)
+  tab = open_week(week)
+  expect toast_captions(tab) == [
+    "Burnt and soggy at once. Better the toast than me.",
+    "The smoke alarm and the cloud are now in talks.",
+    good_toast[0],
+    good_toast[1],
+  ]
+  expect tab.texts(css("#stage .caption")) == ["Make toast. {good_toast[1]}"]
 }

@@ -10,10 +10,10 @@ import ./stories { story_of }
 import ./week { Week }
 import ./words { goal_text, signed }
 
-// `children` go under the caption.
-pub view Frame(errand: Errand, turn: Turn, outcome: Outcome, cloud: Int, children: view()) {
+// `repeats` chooses among the outcome's captions, and `children` go under the caption.
+pub view Frame(errand: Errand, turn: Turn, outcome: Outcome, cloud: Int, repeats: Int = 0, children: view()) {
   live story = story_of(errand)
-  live line = @story.line(outcome)
+  live line = @story.line(outcome, repeats)
 
   <figure class="frame" data-outcome={outcome.name}>
     <Panel
@@ -36,12 +36,14 @@ pub view Frame(errand: Errand, turn: Turn, outcome: Outcome, cloud: Int, childre
 pub view PastFrame(week: Week, turn: Turn) {
   live entry = week.diary[turn]
   live change = @entry.cloud - week.cloud_before(turn)
+  live repeats = week.diary[..turn].count(it => it.errand == @entry.errand and it.is_won() == @entry.is_won())
 
   <Frame
     errand={@entry.errand}
     turn={turn}
     outcome={if @entry.is_won() { :won } else { :lost }}
     cloud={@entry.cloud}
+    repeats={@repeats}
   >
     for missed in @entry.missed {
       <p class="missed">"Missed “{missed.title}”, which added {missed.kind.risk}."</p>

@@ -1,4 +1,4 @@
-import ./dice { Dice, Throw }
+import ./dice { Color, Dice, Throw }
 import ./die { Die, Face, all_faces }
 import ./errands { Errand }
 import ./week { Week }
@@ -81,4 +81,11 @@ pub fn hopeless_interview() -> Week {
 // Tuesday morning, with the dentist and the interview done. Each die has 2 and 3 left.
 pub fn sour_dice() -> Week {
   week_after([(:dentist, 4, 4, 4), (:interview, 5, 5, 5), (:toast, 6, 6, 6), (:crossword, 1, 1, 1)])
+}
+
+// The dentist is won and the interview flops. The other 26 turns go on trifles, with all three dice.
+pub fn week_of_trifles() -> Week {
+  var week = week_after([(:dentist, 1, 2, 6), (:interview, 2, 1, 5)])
+  while not week.is_over() { potter(edit week, [week.dice.throws(Color.all)[0]]) }
+  week
 }
