@@ -2,6 +2,7 @@
   grid-column: 2 / -1;
   align-self: stretch;
   display: grid;
+  grid-template-columns: minmax(0, 1fr);
   align-content: space-between;
   gap: 0.8rem;
   padding: 1rem 1.3rem 1.2rem;
@@ -36,6 +37,10 @@ dl { display: flex; flex-wrap: wrap; gap: 0.5rem 2.5rem; margin: 0 }
 dt { color: var(--faint-ink); font-size: 0.85rem }
 dd { margin: 0; font-size: 1.5rem; font-weight: 800 }
 
+.fates { font-size: 0.88rem }
+.fates :global(:is(th, td)) { min-width: 0; height: auto; padding: 0.25rem 0.5rem; background: var(--sheet) }
+.big { font-weight: 800 }
+
 .row { gap: 0.9rem }
 .row .tile { display: inline-flex; align-items: center; gap: 0.4rem; width: auto; padding: 0.55rem 1rem; font-weight: 800 }
 .row .next { background: var(--raincoat); box-shadow: 4px 4px 0 var(--ink) }
@@ -47,4 +52,6 @@ dd { margin: 0; font-size: 1.5rem; font-weight: 800 }
 
 @media (width < 42rem) {
   .ending { grid-column: 1 }
+  .fates { font-size: 0.8rem }
+  .fates :global(:is(th, td)) { padding-inline: 0.25rem }
 }

@@ -1,10 +1,13 @@
 // What takes the place of the errands and the dice on Sunday night.
 import icons { Icon }
+import extra/data_table
 import widgets/dialog
 import widgets/toasts
 import ./calendar { day_names, turns_a_day, turns_a_week }
 import ./game
-import ./report { Share, appointments_won, low_faces_wasted, postcard, verdict }
+import ./report {
+  Share, appointments_won, expected_big_deals, fates, low_faces_wasted, postcard, verdict,
+}
 import ./week { Week, starting_cloud }
 import ./words { shrinkage }
 
@@ -48,6 +51,7 @@ pub view Ending(week: Week) {
     <CloudChart week={week}/>
     <dl>
       <Tally label="Big deals won" share={appointments_won(week, :big)}/>
+      <div><dt>"Big deals expected"</dt><dd>{in_tenths(expected_big_deals(week))}</dd></div>
       <Tally label="Chores done" share={appointments_won(week, :chore)}/>
       <Tally label="1s, 2s and 3s safely wasted" share={low_faces_wasted(week)}/>
     </dl>
@@ -60,7 +64,38 @@ pub view Ending(week: Week) {
       </button>
       <a href="#diary">"Read the diary"</a>
     </div>
+    <Fates week={week}/>
   </section>
+}
+
+fn in_tenths(tenths: Int) -> Text { "{tenths / 10}.{tenths % 10}" }
+
+view Fates(week: Week) {
+  live columns = [
+    data_table.column("errand", "Errand", sortable: false, cell_class: "wrap"),
+    data_table.column("result", "Result", sortable: false),
+    data_table.column("chance", "Chance", sortable: false),
+    data_table.column("rushed", "Timing", cell_class: "wrap", has_data: false),
+  ]
+
+  live table = data_table.table(fates(week), fate => fate.errand.name, @columns)
+
+  <data_table.Table class="fates" table={@table} label="The errands, by deadline" cards={false}>
+    view cell(fate, field) {
+      match field {
+        "errand" => <span class.big={fate.errand.kind == :big}>{fate.errand.title}</span>
+        "result" => <span
+          class="tag"
+          class.good={fate.result == :won}
+          class.bad={fate.result != :won}
+        >
+          {fate.result.label}
+        </span>
+        "chance" => if fate.chance is some(percent) { "{percent}%" } else { "–" }
+        else => if fate.drained_chance is some(percent) { "Rushed: {percent}% drained" }
+      }
+    }
+  </data_table.Table>
 }
 
 view Tally(label: Str, share: Share) {

@@ -1,6 +1,6 @@
-import test_tabs { css, open_tab, wait }
+import test_tabs { BrowserTab, css, open_tab, wait }
 import ./dice { Color, Throw }
-import ./helpers { idle, tuesday_morning }
+import ./helpers { idle, tuesday_morning, week_of_trifles }
 import ./page_helpers { faces_left, open_week, roll, saved_week }
 
 with test_tabs
@@ -21,9 +21,47 @@ test "the ending sums up the week" {
   tab = open_week(finished_week())
   expect tab.texts(css("#verdict")) == ["Severe weather"]
   expect tab.texts(css(".outcome")) == ["The cloud has grown by 24%."]
-  expect tab.texts(css(".ending dd")) == ["1 of 4", "1 of 5", "14 of 18"]
+  expect tab.texts(css(".ending dd")) == ["1 of 4", "0.4", "1 of 5", "14 of 18"]
   expect tab.count(css(".strip .drawn")) == 28 and tab.count(css(".epilogue")) == 1
   expect tab.count(css("#roll")) == 0
+}
+
+fn listed_fates(tab: BrowserTab) -> List<Text> {
+  tab.texts(css(".fates tbody td")).chunks(4).map(cells => cells.join(" | ").trim())
+}
+
+test "the ending lists the nine errands by deadline, with their chances and what was rushed" {
+  tab = open_week(week_of_trifles())
+  expect listed_fates(tab) == [
+    "See the dentist | Won | 84% |",
+    "Job interview | Flopped | 27% | Rushed: 56% drained",
+    "Build a bookcase | Missed | – |",
+    "Wedding speech | Missed | – |",
+    "Get a haircut | Missed | – |",
+    "Driving test | Missed | – |",
+    "Mail a parcel | Missed | – |",
+    "Take the cat to the vet | Missed | – |",
+    "Cake contest | Missed | – |",
+  ]
+  expect tab.texts(css(".ending dl > div > *"))[..4]
+    == ["Big deals won", "0 of 4", "Big deals expected", "0.3"]
+}
+
+// The speech was tried before the bookcase, and with one die.
+test "a rushed errand may have been won, and its chance is that of the dice that were thrown" {
+  expect listed_fates(open_week(finished_week()))[..4] == [
+    "See the dentist | Missed | – |",
+    "Job interview | Won | 42% |",
+    "Build a bookcase | Won | 80% | Rushed: 90% drained",
+    "Wedding speech | Flopped | 0% | Rushed: 83% drained",
+  ]
+}
+
+test "the ending fits a phone, with all of its list" {
+  tab = open_week(week_of_trifles())
+  tab.resize(360, 740)
+  expect not tab.overflows_horizontally(css("html"))
+    and not tab.overflows_horizontally(css(".fates"))
 }
 
 test "the chart follows the cloud, and marks the big deals" {
@@ -94,7 +132,8 @@ test "a week that wins everything ends with a wisp, a whole rainbow and a record
   expect tab.texts(css("#verdict")) == ["Clear skies"]
   expect tab.texts(css(".outcome"))
     == ["The cloud has shrunk to a wisp. That's your driest week yet."]
-  expect tab.texts(css(".ending dd"))[..2] == ["4 of 4", "5 of 5"]
+  tallies = tab.texts(css(".ending dd"))
+  expect tallies[0] == "4 of 4" and tallies[2] == "5 of 5"
   expect tab.count(css(".epilogue .band")) == 5 and tab.count(css(".epilogue .rain")) == 0
 }
 

@@ -1,6 +1,8 @@
 // Sums up a finished week.
+import fields
 import ./calendar { day_names, turns_a_day }
-import ./errands { Kind }
+import ./errands { Errand, Kind }
+import ./odds { Odds }
 import ./week { Entry, Week }
 import ./words { shrinkage }
 
@@ -25,6 +27,64 @@ pub fn appointments_won(week: Week, kind: Kind) -> Share {
   Share {
     part: week.diary.count(entry => entry.errand.kind == kind and entry.is_won()),
     whole: week.agenda.appointments.count(it => it.errand.kind == kind),
+  }
+}
+
+// How many big deals the chances that were taken would win on average, in tenths.
+pub fn expected_big_deals(week: Week) -> Int {
+  sum_in_tenths(week.diary.filter(entry => entry.errand.kind == :big).map(entry => entry.odds))
+}
+
+// The chances are added as exact fractions, and a half is rounded up.
+fn sum_in_tenths(chances: [Odds]) -> Int {
+  var wins = 0, throws = 1
+  for odds in chances {
+    wins = wins * odds.throws + odds.wins * throws
+    throws *= odds.throws
+  }
+
+  (20 * wins + throws) / (2 * throws)
+}
+
+pub table Result | label: Str {
+  won            | "Won"
+  flopped        | "Flopped"
+  missed         | "Missed"
+}
+
+// What became of an appointment. `chance` is the percent that was taken, and `drained_chance` the
+// one that it showed then, if it was rushed.
+pub data Fate { errand: Errand, result: Result, chance: Int? = none, drained_chance: Int? = none }
+pub Fate is fields.Fields
+
+// The appointments of a finished week, by deadline.
+pub fn fates(week: Week) -> List<Fate> {
+  claim result.size == week.agenda.appointments.size
+  claim every at, it in week.agenda.appointments {
+    fate = result[at]
+    fate.errand == it.errand
+      and (fate.result == :missed) == (every entry in week.diary { entry.errand != it.errand })
+      and (fate.result != :missed or fate.chance is none and fate.drained_chance is none)
+      and every entry in week.diary {
+        if entry.errand == it.errand {
+          (fate.result == :won) == entry.is_won()
+            and fate.chance == entry.odds.percent()
+            and fate.drained_chance == entry.drained_chance
+        }
+      }
+  }
+
+  week.agenda.appointments.map(it => fate_of(week, it.errand))
+}
+
+fn fate_of(week: Week, errand: Errand) -> Fate {
+  entry = week.diary.first_where(it => it.errand == errand)
+    else return Fate { errand, result: :missed }
+  Fate {
+    errand,
+    result: if entry.is_won() { :won } else { :flopped },
+    chance: entry.odds.percent(),
+    drained_chance: entry.drained_chance,
   }
 }
 
@@ -60,3 +120,13 @@ fn symbol(entry: Entry) -> Text {
 
 expect [0, 10, 11, 99, 100].map(cloud => verdict(cloud).title)
   == ["Clear skies", "Clear skies", "Sunny intervals", "Persistent drizzle", "Severe weather"]
+
+// The second would be 3 if it were rounded to a percent first, and the third 4 if it were in
+// floats.
+test sum_in_tenths {
+  []                                   => 0
+  [Odds { wins: 53, throws: 216 }]     => 2
+  [Odds { wins: 3, throws: 20 }, Odds { wins: 3, throws: 10 }] => 5
+  [Odds { wins: 1, throws: 4 }]        => 3
+  [Odds { wins: 216, throws: 216 }; 4] => 40
+}

@@ -11,9 +11,9 @@ pub const starting_cloud = 100
 pub type WeekNumber = Int where it >= 1
 pub type CloudSize = Int where it >= 0
 
-// One turn. `odds` is the chance that was shown before the roll, `missed` has the errands whose
-// deadlines passed, and `cloud` is the cloud's size afterward.
-pub data Entry { errand: Errand, throw: Throw, odds: Odds, missed: List<Errand>, cloud: Int }
+// One turn. `odds` and `drained_chance` are what was shown before the roll, `missed` has the errands
+// whose deadlines passed, and `cloud` is the cloud's size afterward.
+pub data Entry { errand: Errand, throw: Throw, odds: Odds, drained_chance: Int?, missed: List<Errand>, cloud: Int }
 
 pub fn Entry.is_won(self) -> Bool { @errand.goal.is_met(@throw.total()) }
 
@@ -190,6 +190,7 @@ pub fn Week.play(edit self, errand: Errand, throw: Throw) {
       and entry.errand == errand
       and entry.throw == throw
       and entry.odds == before.odds(errand, throw.hand())
+      and entry.drained_chance == before.drained_chance(errand)
       and entry.missed == before.missed_by(errand)
       and @cloud() == max(0, before.cloud() + change) + entry.missed.sum(it => it.kind.risk)
   }
@@ -207,7 +208,8 @@ fn Week.entry_for(self, errand: Errand, throw: Throw) -> Entry {
   change = if errand.goal.is_met(throw.total()) { -errand.kind.reward } else { errand.kind.risk }
   missed = @missed_by(errand)
   cloud = max(0, @cloud() + change) + missed.sum(it => it.kind.risk)
-  Entry { errand, throw, odds: @odds(errand, throw.hand()), missed, cloud }
+  odds = @odds(errand, throw.hand())
+  Entry { errand, throw, odds, drained_chance: @drained_chance(errand), missed, cloud }
 }
 
 // Every throw that a chance counts can be played, and the diary then records that same chance.
