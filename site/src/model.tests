@@ -1,10 +1,11 @@
 // Plays whole weeks on the page, and compares each turn with a plain model of README.md's rules.
 // The model shares the week's deal and the errands' goals with the game, and none of its code.
-import random
+import random { Rng }
 import test_tabs { BrowserTab, css }
 import ./agenda { Agenda, Appointment }
 import ./dice { Color }
 import ./errands { Errand, Kind }
+import ./hint { hint_for }
 import ./page_helpers { faces_left, open_week, roll }
 import ./week { Week }
 
@@ -32,15 +33,102 @@ fn wins(errand: Errand, total: Int) -> Bool {
 
 fn Model.open(self) -> List<Appointment> { @pending.filter(it => it.opens <= @turn) }
 
-fn Model.chance(self, errand: Errand, hand: [Color]) -> Text {
+fn Model.totals(self, hand: [Color]) -> List<Int> {
   var totals: List<Int> = [0]
   for color in hand {
     totals = totals.flat_map(total => @faces[Int(color)].map(face => total + face))
   }
 
-  percent = 100.0 * F64(totals.count(total => wins(errand, total))) / F64(totals.size)
-  rounded = if 0.0 < percent < 100.0 { percent.round().clamp(1.0, 99.0) } else { percent }
-  "{rounded.to_fixed(0)}%"
+  totals
+}
+
+fn Model.exact_chance(self, errand: Errand, hand: [Color]) -> F64 {
+  totals = @totals(hand)
+  F64(totals.count(total => wins(errand, total))) / F64(totals.size)
+}
+
+// Two chances that are closer than this differ only by a float's error.
+const hair = 1e-10
+
+fn rounded(number: F64) -> Int { (number + hair).round().to_int() else panic("not a number") }
+
+fn percent(chance: F64) -> Int {
+  if hair < chance < 1.0 - hair {
+    rounded(100.0 * chance).clamp(1, 99)
+  } else {
+    rounded(100.0 * chance)
+  }
+}
+
+fn Model.chance(self, errand: Errand, hand: [Color]) -> Text {
+  "{percent(@exact_chance(errand, hand))}%"
+}
+
+fn is_worth_draining(faces: [Int], spare: Int) -> Bool {
+  (faces.has(1) or faces.has(2) or faces.has(3)) and faces.size <= spare
+}
+
+// Drains a die in every possible order, and adds up how often each face is then rolled on the
+// errand.
+fn drain(faces: [Int], spare: Int, chance: F64, edit ends: [F64; 7]) {
+  for face in faces {
+    if is_worth_draining(faces, spare) {
+      rest = if faces.size == 1 { full_die } else { faces.filter(other => other != face) }
+      drain(rest, spare - 1, chance / F64(faces.size), edit ends)
+    } else {
+      ends[face] += chance / F64(faces.size)
+    }
+  }
+}
+
+// The drained chance, if it's shown.
+fn Model.drained(self, it: Appointment) -> Int? {
+  var ends = [[0.0; 7]; 3], chance = 0.0
+  for at, faces in @faces { drain(faces, it.due - @turn, 1.0, edit ends[at]) }
+  for a in 1..=6 {
+    for b in 1..=6 {
+      for c in 1..=6 {
+        if wins(it.errand, a + b + c) { chance += ends[0][a] * ends[1][b] * ends[2][c] }
+      }
+    }
+  }
+
+  if percent(chance) > percent(@exact_chance(it.errand, Color.all)) {
+    percent(chance)
+  } else {
+    none
+  }
+}
+
+fn Model.is_ready(self, it: Appointment) -> Bool {
+  it.opens <= @turn and @drained(it) is none and @chance(it.errand, Color.all) != "0%"
+}
+
+fn Model.outlook(self, it: Appointment) -> Text {
+  if @drained(it) is some(shown) { return "{shown}% if you drain first" }
+  if @is_ready(it) { "Ready: draining won't help" } else { "Draining won't help" }
+}
+
+fn Model.hint(self, trifle: Errand, sulk: Errand) -> (Errand, List<Color>)? {
+  next = try @pending.min_by(it => it.due)
+  big_deal = @pending.filter(it => it.errand.kind == :big and @is_ready(it)).min_by(it => it.due)
+  if next.due == @turn { return (next.errand, Color.all) }
+  if big_deal is some(it) { return (it.errand, Color.all) }
+  if @is_ready(next) { return (next.errand, Color.all) }
+
+  var hand = Color.all.filter(color => is_worth_draining(@faces[Int(color)], next.due - @turn))
+  if hand.is_empty() {
+    hand = Color.all.sorted_by(color => 60 * @faces[Int(color)].sum() / @faces[Int(color)].size)
+    hand.truncate(1)
+  }
+
+  (if @growth(sulk, hand) < @growth(trifle, hand) { sulk } else { trifle }, hand)
+}
+
+// What the errand adds to the cloud, over all of the hand's throws.
+fn Model.growth(self, errand: Errand, hand: [Color]) -> Int {
+  (reward, risk) = stakes(errand.kind)
+  @totals(hand).sum(total => if wins(errand, total) { reward } else { risk })
 }
 
 // This looks at the appointments that haven't opened too.
@@ -85,6 +173,12 @@ fn Model.play(edit self, errand: Errand, shown: [(Color, Int)]) -> List<Errand> 
   missed
 }
 
+// Any of the seven hands that have a die in them.
+fn any_hand(edit rng: Rng) -> List<Color> {
+  bits = 1 + rng.below(7)
+  Color.all.filter(color => ((bits >> Int(color)) & 1) == 1)
+}
+
 fn listed_errands(tab: BrowserTab) -> List<Errand> {
   tab.texts(css(".errand .title"))
     .map(title => Errand.all.first_where(it => it.title == title) else panic("no such errand"))
@@ -113,19 +207,31 @@ test "on every turn of a week, the page shows what a plain model says" {
 
   tab = open_week(Week(number))
 
+  // The ending's row for each errand that's been tried, and the big deals that it expects.
+  var fates = Map<Errand, List<Text>>(), expected = 0.0
+
   while model.turn < 28 {
-    // The hand is any of the seven that have a die in them.
-    bits = 1 + rng.below(7)
-    wanted = Color.all.filter(color => ((bits >> Int(color)) & 1) == 1)
+    listed = listed_errands(tab)
+    tab.press("h")
+    if model.hint(listed[listed.size - 2], listed[listed.size - 1]) is some((hinted, dice)) {
+      expect tab.texts(css(".errand[aria-pressed=true] .title")) == [hinted.title]
+      hand = dice
+    } else {
+      expect tab.has_text(css("#hint-sentence"), "No deadline is left")
+    }
+
+    expect tab.texts(css(".die[aria-pressed=true] strong")) == hand.map(color => copy color.label)
+
+    wanted = any_hand(edit rng)
     for color in Color.all {
       if wanted.has(color) != hand.has(color) { tab.click(css("#die-{color.name}")) }
     }
 
     hand = wanted
-    listed = listed_errands(tab)
     expect listed[..listed.size - 2] == model.open().map(it => it.errand)
     expect listed[listed.size - 2..].map(it => it.kind) == [:trifle, :sulk]
     expect tab.texts(css(".chance")) == listed.map(errand => model.chance(errand, hand))
+    expect tab.texts(css(".outlook")) == model.open().map(it => model.outlook(it))
     expect tab.texts(css(".shortfall > *")) == model.warnings()
 
     // Two turns in three go on a trifle or a sulk, so that some deadlines are missed.
@@ -144,6 +250,15 @@ test "on every turn of a week, the page shows what a plain model says" {
     shown = shown_faces(tab)
     expect shown.map(it => it.0) == wanted
     expect tab.texts(css("#stage .score"))[0].ends_with("({chance})")
+    if errand.kind == :big { expected += model.exact_chance(errand, wanted) }
+    if model.open().first_where(it => it.errand == errand) is some(it) {
+      fates[errand] = [
+        if wins(errand, shown.sum(die => die.1)) { "Won" } else { "Flopped" },
+        chance,
+        if model.drained(it) is some(drained) { "Rushed: {drained}% drained" } else { "" },
+      ]
+    }
+
     missed = model.play(errand, shown)
     expect tab.texts(css("#stage .missed"))
       == missed.map(it => "Missed “{it.title}”, which added {stakes(it.kind).1}.")
@@ -156,4 +271,33 @@ test "on every turn of a week, the page shows what a plain model says" {
   }
 
   expect model.pending.is_empty() and tab.is_visible("Start week {number + 1}")
+  var cells = List<Text>()
+  for it in Agenda.for_week(number).appointments.sorted_by(it => it.due) {
+    cells.push(it.errand.title)
+    cells.extend(fates.get(it.errand) else ["Missed", "–", ""])
+  }
+
+  expect tab.texts(css(".fates tbody td")) == cells
+  expect tab.texts(css(".ending dd"))[1] == (F64(rounded(10.0 * expected)) / 10.0).to_fixed(1)
+}
+
+// This reaches far more positions than the page has time for. Half of the turns follow the hint.
+test "through many more weeks, the drained chances and the hints are the model's" {
+  set_time_limit(120s)
+  var rng = random.new(1)
+  for number in 1..=300 {
+    var week = Week(number)
+    var model = Model { faces: List.filled(3, full_die), pending: week.agenda.appointments }
+    while model.turn < 28 {
+      for it in model.open() { expect week.drained_chance(it.errand) == model.drained(it) }
+      hint = model.hint(week.pastimes()[0], week.pastimes()[1])
+      expect hint_for(week).map(it => (it.errand, it.hand)) == hint
+
+      own_choice = (week.pastimes()[rng.below(2)], any_hand(edit rng))
+      (errand, hand) = if rng.below(2) == 0 { hint else own_choice } else { own_choice }
+      throw = rng.choice(week.dice.throws(hand)) else panic("no throw")
+      week.play(errand, throw)
+      _ = model.play(errand, hand.map(color => (color, Int(throw.face(color) else 0))))
+    }
+  }
 }
