@@ -20,6 +20,16 @@ pub fn worth_draining(dice: Dice, spare: Int) -> List<Color> {
   Color.all.filter(color => is_worth_draining(dice.die(color), spare))
 }
 
+// The drained chance as a percent, if that beats the percent now with all three dice.
+pub fn chance_if_better(goal: Goal, dice: Dice, spare: SpareTurns) -> Int? {
+  spec if_drained = drained_odds(goal, dice, spare).percent()
+  claim (result is none) == (if_drained <= Odds.of_goal(goal, dice, Color.all).percent())
+  claim result is none or result == if_drained
+
+  drained = drained_odds(goal, dice, spare).percent()
+  if drained > Odds.of_goal(goal, dice, Color.all).percent() { drained } else { none }
+}
+
 // How often the goal is met by rolling just the dice that are worth draining, turn after turn until
 // there are none, and then all three. Whether a die is rolled depends only on its own faces, so the
 // three can be worked out apart.

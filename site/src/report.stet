@@ -1,6 +1,8 @@
 // Sums up a finished week.
 import fields
+import ./agenda { Appointment }
 import ./calendar { day_names, turns_a_day }
+import ./draining { chance_if_better }
 import ./errands { Errand, Kind }
 import ./odds { Odds }
 import ./week { Entry, Week }
@@ -65,26 +67,28 @@ pub fn fates(week: Week) -> List<Fate> {
     fate.errand == it.errand
       and (fate.result == :missed) == (every entry in week.diary { entry.errand != it.errand })
       and (fate.result != :missed or fate.chance is none and fate.drained_chance is none)
-      and every entry in week.diary {
+      and every turn, entry in week.diary {
         if entry.errand == it.errand {
           (fate.result == :won) == entry.is_won()
             and fate.chance == entry.odds.percent()
-            and fate.drained_chance == entry.drained_chance
+            and fate.drained_chance == chance_if_better(it.errand.goal, week.dice_before(turn), it.due - turn)
         }
       }
   }
 
-  week.agenda.appointments.map(it => fate_of(week, it.errand))
+  week.agenda.appointments.map(it => fate_of(week, it))
 }
 
-fn fate_of(week: Week, errand: Errand) -> Fate {
-  entry = week.diary.first_where(it => it.errand == errand)
+fn fate_of(week: Week, appointment: Appointment) -> Fate {
+  errand = appointment.errand
+  turn = week.diary.find_where(it => it.errand == errand)
     else return Fate { errand, result: :missed }
+  entry = week.diary[turn]
   Fate {
     errand,
     result: if entry.is_won() { :won } else { :flopped },
     chance: entry.odds.percent(),
-    drained_chance: entry.drained_chance,
+    drained_chance: chance_if_better(errand.goal, week.dice_before(turn), appointment.due - turn),
   }
 }
 

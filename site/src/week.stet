@@ -2,7 +2,7 @@
 import ./agenda { Agenda, Appointment }
 import ./calendar { turns_a_week }
 import ./dice { Color, Dice, Throw }
-import ./draining { drained_odds }
+import ./draining { chance_if_better }
 import ./errands { Errand, Kind }
 import ./odds { Odds }
 
@@ -11,9 +11,9 @@ pub const starting_cloud = 100
 pub type WeekNumber = Int where it >= 1
 pub type CloudSize = Int where it >= 0
 
-// One turn. `odds` and `drained_chance` are what was shown before the roll, `missed` has the errands
-// whose deadlines passed, and `cloud` is the cloud's size afterward.
-pub data Entry { errand: Errand, throw: Throw, odds: Odds, drained_chance: Int?, missed: List<Errand>, cloud: Int }
+// One turn. `odds` is the chance that was shown before the roll, `missed` has the errands whose
+// deadlines passed, and `cloud` is the cloud's size afterward.
+pub data Entry { errand: Errand, throw: Throw, odds: Odds, missed: List<Errand>, cloud: Int }
 
 pub fn Entry.is_won(self) -> Bool { @errand.goal.is_met(@throw.total()) }
 
@@ -73,6 +73,18 @@ pub fn Week.cloud_before(self, turn: Int) -> Int {
 }
 
 pub fn Week.cloud(self) -> Int { @cloud_before(@turn()) }
+
+// The dice as `turn` began.
+pub fn Week.dice_before(self, turn: Int) -> Dice {
+  require 0 <= turn <= @turn()
+  claim every color: Color {
+    result.die(color).rolls == @diary[..turn].filter_map(entry => entry.throw.face(color))
+  }
+
+  var dice = Dice {}
+  for entry in @diary[..turn] { dice.spend(entry.throw) }
+  dice
+}
 
 // The appointments that can be tried on this turn, with the most urgent first.
 pub fn Week.open_appointments(self) -> List<Appointment> {
@@ -141,17 +153,13 @@ pub fn Week.odds(self, errand: Errand, hand: [Color]) -> Odds {
 // The percent that an open appointment shows as its drained chance, if draining would help.
 pub fn Week.drained_chance(self, errand: Errand) -> Int? {
   claim every it in @open_appointments() {
-    if it.errand == errand {
-      drained = drained_odds(errand.goal, @dice, it.due - @turn()).percent()
-      result == if drained > @odds(errand, Color.all).percent() { some(drained) } else { none }
-    }
+    if it.errand == errand { result == chance_if_better(errand.goal, @dice, it.due - @turn()) }
   }
 
   claim result is none or any it in @open_appointments() { it.errand == errand }
 
   appointment = try @open_appointments().first_where(it => it.errand == errand)
-  drained = drained_odds(errand.goal, @dice, appointment.due - @turn()).percent()
-  if drained > @odds(errand, Color.all).percent() { drained } else { none }
+  chance_if_better(errand.goal, @dice, appointment.due - @turn())
 }
 
 // Whether it's an open appointment that can be won now, and that draining won't help.
@@ -190,7 +198,6 @@ pub fn Week.play(edit self, errand: Errand, throw: Throw) {
       and entry.errand == errand
       and entry.throw == throw
       and entry.odds == before.odds(errand, throw.hand())
-      and entry.drained_chance == before.drained_chance(errand)
       and entry.missed == before.missed_by(errand)
       and @cloud() == max(0, before.cloud() + change) + entry.missed.sum(it => it.kind.risk)
   }
@@ -208,8 +215,7 @@ fn Week.entry_for(self, errand: Errand, throw: Throw) -> Entry {
   change = if errand.goal.is_met(throw.total()) { -errand.kind.reward } else { errand.kind.risk }
   missed = @missed_by(errand)
   cloud = max(0, @cloud() + change) + missed.sum(it => it.kind.risk)
-  odds = @odds(errand, throw.hand())
-  Entry { errand, throw, odds, drained_chance: @drained_chance(errand), missed, cloud }
+  Entry { errand, throw, odds: @odds(errand, throw.hand()), missed, cloud }
 }
 
 // Every throw that a chance counts can be played, and the diary then records that same chance.
