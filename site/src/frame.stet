@@ -11,7 +11,14 @@ import ./week { Week }
 import ./words { goal_text, signed }
 
 // `repeats` chooses among the outcome's captions, and `children` go under the caption.
-pub view Frame(errand: Errand, turn: Turn, outcome: Outcome, cloud: Int, repeats: Int = 0, children: view()) {
+pub view Frame(
+  errand: Errand,
+  turn: Turn,
+  outcome: Outcome,
+  cloud: Int,
+  repeats: Int = 0,
+  children: view(),
+) {
   live story = story_of(errand)
   live line = @story.line(outcome, repeats)
 
@@ -36,7 +43,8 @@ pub view Frame(errand: Errand, turn: Turn, outcome: Outcome, cloud: Int, repeats
 pub view PastFrame(week: Week, turn: Turn) {
   live entry = week.diary[turn]
   live change = @entry.cloud - week.cloud_before(turn)
-  live repeats = week.diary[..turn].count(it => it.errand == @entry.errand and it.is_won() == @entry.is_won())
+  live repeats =
+    week.diary[..turn].count(it => it.errand == @entry.errand and it.is_won() == @entry.is_won())
 
   <Frame
     errand={@entry.errand}

@@ -38,8 +38,8 @@ pub fn tuesday_morning() -> Week {
   week
 }
 
-// Plays the first week's opening turns. Each has Cherry's, Pear's and Plum's faces, with 0 for a die
-// that wasn't rolled.
+// Plays the first week's opening turns. Each has Cherry's, Pear's and Plum's faces, with 0 for a
+// die that wasn't rolled.
 pub fn week_after(moves: [(Errand, Int, Int, Int)]) -> Week {
   var week = Week(1)
   for (errand, cherry, pear, plum) in moves {
@@ -67,14 +67,16 @@ pub fn fives_and_sixes() -> Week {
 // Tuesday lunchtime, with one turn to spare for the interview. The dice have just 3, 5 and 5.
 pub fn sure_interview() -> Week {
   week_after([
-    (:dentist, 6, 6, 6), (:toast, 1, 1, 1), (:crossword, 2, 2, 2), (:fern, 4, 3, 3), (:jar, 5, 4, 4),
+    (:dentist, 6, 6, 6), (:toast, 1, 1, 1), (:crossword, 2, 2, 2), (:fern, 4, 3, 3),
+    (:jar, 5, 4, 4),
   ])
 }
 
 // The same, but each die has just a 4.
 pub fn hopeless_interview() -> Week {
   week_after([
-    (:dentist, 6, 6, 6), (:toast, 1, 1, 1), (:crossword, 2, 2, 2), (:fern, 3, 3, 3), (:jar, 5, 5, 5),
+    (:dentist, 6, 6, 6), (:toast, 1, 1, 1), (:crossword, 2, 2, 2), (:fern, 3, 3, 3),
+    (:jar, 5, 5, 5),
   ])
 }
 
@@ -83,7 +85,8 @@ pub fn sour_dice() -> Week {
   week_after([(:dentist, 4, 4, 4), (:interview, 5, 5, 5), (:toast, 6, 6, 6), (:crossword, 1, 1, 1)])
 }
 
-// The dentist is won and the interview flops. The other 26 turns go on trifles, with all three dice.
+// The dentist is won and the interview flops. The other 26 turns go on trifles, with all three
+// dice.
 pub fn week_of_trifles() -> Week {
   var week = week_after([(:dentist, 1, 2, 6), (:interview, 2, 1, 5)])
   while not week.is_over() { potter(edit week, [week.dice.throws(Color.all)[0]]) }

@@ -71,7 +71,8 @@ pub fn fates(week: Week) -> List<Fate> {
         if entry.errand == it.errand {
           (fate.result == :won) == entry.is_won()
             and fate.chance == entry.odds.percent()
-            and fate.drained_chance == chance_if_better(it.errand.goal, week.dice_before(turn), it.due - turn)
+            and fate.drained_chance
+              == chance_if_better(it.errand.goal, week.dice_before(turn), it.due - turn)
         }
       }
   }

@@ -153,7 +153,9 @@ pub fn Week.odds(self, errand: Errand, hand: [Color]) -> Odds {
 // The percent that an open appointment shows as its drained chance, if draining would help.
 pub fn Week.drained_chance(self, errand: Errand) -> Int? {
   claim every it in @open_appointments() {
-    if it.errand == errand { result == chance_if_better(errand.goal, @dice, it.due - @turn()) }
+    if it.errand == errand {
+      result == chance_if_better(errand.goal, @dice, it.due - @turn())
+    }
   }
 
   claim result is none or any it in @open_appointments() { it.errand == errand }
