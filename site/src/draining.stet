@@ -2,6 +2,7 @@
 import ./calendar { turns_a_week }
 import ./dice { Color, Dice }
 import ./die { Die, Face, all_faces }
+import ./draining_proof { drained_wins, mean }
 import ./odds { Goal, Odds }
 
 pub type SpareTurns = Int where 0 <= it < turns_a_week
@@ -34,37 +35,36 @@ pub fn chance_if_better(goal: Goal, dice: Dice, spare: SpareTurns) -> Int? {
 // there are none, and then all three. Whether a die is rolled depends only on its own faces, so the
 // three can be worked out apart.
 pub fn drained_odds(goal: Goal, dice: Dice, spare: SpareTurns) -> Odds {
-  cherry = drained_shares(dice.cherry, spare)
-  pear = drained_shares(dice.pear, spare)
-  plum = drained_shares(dice.plum, spare)
-  wins = weigh(cherry, a => weigh(pear, b => weigh(plum, c => if goal.is_met(a + b + c) {
-    1
-  } else {
-    0
-  })))
+  claim result.wins == drained_wins(goal, dice, spare)
+  claim result.throws == all_shares * all_shares * all_shares
+
+  wins = weigh(dice.cherry, spare, a => {
+    weigh(dice.pear, spare, b => {
+      weigh(dice.plum, spare, c => if goal.is_met(a + b + c) { 1 } else { 0 })
+    })
+  })
 
   Odds { wins, throws: all_shares * all_shares * all_shares }
 }
 
-fn weigh(shares: [Int], value_of: fn(Face) -> Int) -> Int {
-  all_faces.sum(face => shares[face - 1] * value_of(face))
+fn weigh(die: Die, spare: SpareTurns, value_of: fn(Face) -> Int) -> Int {
+  claim result == mean(die, spare, value_of)
+
+  all_faces.sum(face => drained_share(die, spare, face) * value_of(face))
 }
 
 // A die's chances are counted in shares, of which there are enough to keep them whole. 60 divides
 // by any number of faces, and a refilled die needs 6 × 2⁴, since a week has time for four more
 // rounds.
 const refill_shares = 96
-const all_shares = 60 * refill_shares
+pub const all_shares = 60 * refill_shares
 
-// How likely the die is to show each face on the errand itself.
-fn drained_shares(die: Die, spare: SpareTurns) -> List<Int> {
-  all_faces.map(face => drained_share(die, spare, face))
-}
-
+// How likely the die is to show `face` on the errand itself.
+//
 // Think of the die's faces as shuffled. Draining stops after the last low one, and the errand gets
 // the next. Each high face is as likely to be that one as it would be to come up now. The rest of
 // the time a low face comes last of all, so the die refills.
-fn drained_share(die: Die, spare: SpareTurns, face: Face) -> Int {
+pub fn drained_share(die: Die, spare: SpareTurns, face: Face) -> Int {
   now = if die.left.has(face) { refill_shares } else { 0 }
   if not is_worth_draining(die, spare) { return 60 / die.left.size * now }
 
