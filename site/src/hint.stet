@@ -16,9 +16,19 @@ pub data Hint { errand: Errand, hand: List<Color>, reason: Reason }
 pub fn hint_for(week: Week) -> Hint? {
   claim (result is none) == (next_due(week) is none)
   claim if result is some(hint) { week.offers(hint.errand) and not hint.hand.is_empty() }
+
+  // Nobody misses a deadline by following a hint, or by doing as they like when there's none.
   claim if result is some(hint) { week.missed_by(hint.errand).is_empty() }
+  claim if result is none {
+    every errand: Errand { week.missed_by(errand).is_empty() }
+  }
 
   next = try next_due(week)
+  prove every errand: Errand {
+    week.missed_by(errand)
+      .all(missed => missed == next.errand and next.due == week.turn() and missed != errand)
+  }
+
   if next.due == week.turn() {
     return Hint { errand: next.errand, hand: Color.all, reason: :due_now }
   }
@@ -38,6 +48,12 @@ pub fn hint_for(week: Week) -> Hint? {
 
   hand: List<Color> = [poorest_die(week.dice)]
   Hint { errand: best_pastime(week, hand), hand, reason: :pass(next) }
+}
+
+// However the hint's dice land, it's a move that `Week.play` accepts.
+pub proof fn any_throw_of_a_hint_is_playable(week: Week, hint: Hint, throw: Throw) {
+  require hint_for(week) == hint and week.dice.throws(hint.hand).has(throw)
+  claim week.offers(hint.errand) and throw != Throw {} and week.dice.can_show(throw)
 }
 
 // Of the big deals that are ready, the one that's due first.
