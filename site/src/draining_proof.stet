@@ -20,9 +20,6 @@ pub proof fn with_nothing_to_drain(goal: Goal, dice: Dice, spare: SpareTurns) {
   claim drained_wins(goal, dice, spare) * (cherry.size * pear.size * plum.size)
     == all_shares * all_shares * all_shares * winners
 
-  prove not is_worth_draining(dice.die(:cherry), spare)
-  prove not is_worth_draining(dice.die(:pear), spare)
-  prove not is_worth_draining(dice.die(:plum), spare)
   spec (x, y, z) = (all_shares / cherry.size, all_shares / pear.size, all_shares / plum.size)
   prove x * cherry.size == all_shares
     and y * pear.size == all_shares
@@ -41,14 +38,11 @@ pub proof fn with_nothing_to_drain(goal: Goal, dice: Dice, spare: SpareTurns) {
     a => winners_of_two(goal, dice, a),
     a => mean_of_two(goal, (dice.pear, spare), (dice.plum, spare), a),
   )
-  prove drained_wins(goal, dice, spare)
-    == mean(dice.cherry, spare, a => mean_of_two(goal, (dice.pear, spare), (dice.plum, spare), a))
   sum_same(
     cherry,
     a => winners_of_two(goal, dice, a),
     a => pear.sum(b => plum.sum(c => score(goal, a + b + c))),
   )
-  prove drained_wins(goal, dice, spare) == x * (y * z) * winners
 }
 
 // Otherwise it's the average of the next turn's, over every way that the dice can come out of this
@@ -116,6 +110,8 @@ spec fn are_outcomes(die: Die, spare: Int, outcomes: [Die]) -> Bool {
   }
 }
 
+// The rest of this file only serves those two lemmas.
+
 spec fn score(goal: Goal, total: Int) -> Int {
   if 3 <= total <= 18 and goal.is_met(total) { 1 } else { 0 }
 }
@@ -124,6 +120,7 @@ spec fn over_faces(value: fn(Face) -> Int) -> Int {
   value(1) + value(2) + value(3) + value(4) + value(5) + value(6)
 }
 
+// The average value of the face that a drained die shows, in shares.
 pub spec fn mean(die: Die, spare: SpareTurns, value: fn(Face) -> Int) -> Int {
   all_faces.sum(face => drained_share(die, spare, face) * value(face))
 }
@@ -155,6 +152,7 @@ proof fn sum_by_face(faces: [Face], value: fn(Face) -> Int) {
   if faces.size > 0 { sum_by_face(faces[..faces.size - 1], value) }
 }
 
+// A die that isn't drained is as likely to show one remaining face as another.
 proof fn resting_mean(
   die: Die,
   spare: SpareTurns,
@@ -230,34 +228,9 @@ proof fn counts_by_face(die: Die) {
 
 // A share depends on just these things about a die.
 spec fn share_given(size: Int, lows: Int, has_face: Bool, spare: Int, face: Int) -> Int {
-  each_face = if size == 1 {
-    60
-  } else if size == 2 {
-    30
-  } else if size == 3 {
-    20
-  } else if size == 4 {
-    15
-  } else if size == 5 {
-    12
-  } else {
-    10
-  }
-
+  each_face = 60 / max(size, 1)
   if lows == 0 or size > spare { return each_face * 96 * flag(has_face) }
-  rest = spare - size
-  low = if rest < 6 {
-    16
-  } else if rest < 12 {
-    8
-  } else if rest < 18 {
-    4
-  } else if rest < 24 {
-    2
-  } else {
-    1
-  }
-
+  low = 16 >> ((spare - size) / 6)
   each_face * (96 * flag(has_face and face > 3) + lows * if face <= 3 { low } else { 32 - low })
 }
 
@@ -303,6 +276,7 @@ proof fn shares_add_up(die: Die, spare: SpareTurns, face: Face) {
   sum_by_face(die.left, rolled => share_after(die, rolled, spare, face))
 }
 
+// The heart of it: for one die and one face, a share is the average of the next turn's.
 proof fn share_steps(die: Die, spare: SpareTurns, outcomes: [Die], face: Face) {
   require spare > 0 and are_outcomes(die, spare, outcomes)
   claim outcomes.sum(next => drained_share(next, spare - 1, face))
@@ -315,8 +289,6 @@ proof fn share_steps(die: Die, spare: SpareTurns, outcomes: [Die], face: Face) {
       share_of_outcome(die, outcomes[at], rolled, spare, face)
     }
 
-    prove outcomes.map(next => drained_share(next, spare - 1, face))
-      == die.left.map(rolled => share_after(die, rolled, spare, face))
     shares_add_up(die, spare, face)
   }
 }
@@ -349,6 +321,7 @@ proof fn mean_steps(die: Die, spare: SpareTurns, outcomes: [Die], value: fn(Face
   )
 }
 
+// So the chance of winning is too, if the dice take their turn one at a time.
 proof fn first_die_steps(
   goal: Goal,
   b: Timed,

@@ -85,8 +85,12 @@ pub proof fn no_false_alarms(now: Week, later: Week, warning: Warning, color: Co
   spec since = later.diary[now.turn()..]
   spec rolls = since.filter_map(entry => entry.throw.face(color)).size
   prove later.diary == now.diary + since
+
+  // The die has gained just those rolls.
   prove later.dice.die(color).rolls.size == now.dice.die(color).rolls.size + rolls
   prove is_stuck(now.dice.die(color), warning.appointment.due - now.turn())
+
+  // They're fewer than the faces that it had left.
   prove rolls < now.dice.die(color).left.size
 }
 
