@@ -16,7 +16,8 @@ been tried in Chromium.
 
 A week has 28 turns. On each, pick an errand, pick one, two or three dice, and roll. By the keys,
 E goes through the errands, 1, 2 and 3 pick up or put down the dice, H gives a hint, and R rolls.
-The page always names the week's number and, until the week is over, the turn to play.
+The page always names the week's number and, until the week is over, the turn to play. At 390 by 800,
+a first visit shows one whole errand, the dice, Hint and Roll without scrolling.
 
 | Errand | Needs | Cloud, if it goes well | If it flops | When |
 |-|-|-|-|-|
@@ -99,8 +100,8 @@ There are some limits:
 ## The rules that it keeps
 
 No proof says what the page draws, or that a call can't panic. For the drawing, a test plays four
-whole weeks on the page, and compares every turn's faces, chances, warnings, missed deadlines and
-cloud with a plain model.
+whole weeks on the page, and compares every turn's faces, chances, drained chances, hints, warnings,
+missed deadlines and cloud with a plain model, and then the ending's list.
 
 **A die never repeats a face until all six have appeared, and then it refills completely.**
 - Proved: no face comes up twice in a round of six, a die has just the faces that its round hasn't
@@ -136,6 +137,26 @@ itself isn't a spare one. A full die needs six rolls, and is only let off when n
 - Only tested: that all the dice that aren't named can refill together without missing another
   deadline, if they're thrown on that errand too. And that the page shows the warnings, with the right
   numbers, and the tip.
+
+**A drained chance is exactly how often draining wins, from just the faces remaining.**
+- Proved: with no die worth draining, it's the share of the remaining faces' combinations that win.
+  Otherwise it's the average of the next turn's drained chance, over every way in which the dice
+  that are worth draining can land. Only one number satisfies both. Which dice those are is proved too.
+- Proved: an open errand has a drained chance just when that beats its chance with all three dice,
+  both rounded. It's ready just when it has none, and some throw of all three would win.
+- Only tested: that the page shows each errand its own, whichever dice are picked.
+
+**A hint is always a move that the rules allow, and a player who follows every hint misses no deadline.**
+- Proved: there's a hint just when a deadline is still to come. It has an errand that's on offer and at
+  least one die, and any throw of those dice can be played. Playing it misses no deadline, and when
+  there's no hint, no move does.
+- Only tested: which errand and dice it picks, also against the model through 300 weeks, and that the
+  page then picks them. So are its sentence, when that goes, and that it comes into view.
+
+**Asking for a hint never rolls, saves or changes a chance, and reveals nothing about the next throw.**
+- Checked by the compiler: giving a hint can't reach the browser's storage, through which every change
+  to the week goes, or draw a random number. The next throw isn't drawn until Roll is pressed.
+- A hint does pick dice, so the chances that are shown follow the new hand, as they do after a click.
 
 **Each errand with a deadline is tried or missed exactly once.**
 - Proved: every week has four big deals and five chores, all different, and no two are due on the
@@ -176,10 +197,13 @@ Nothing is dropped without telling the player.**
   yes is only used for what it was asked about. So are those two lines themselves, since a claim can't
   see into Stet's storage slot. Read any edit to them with care.
 
-Which dice are sour or sweet is proved. The ending and the layout are only tested, as is that an
-errand can be seen when a key reaches it.
+Which dice are sour or sweet is proved. So is what the ending's list is given: each errand's result,
+the chance that was taken, and the drained chance of the dice as they were on that turn. The rest of
+the ending, the number expected, the captions and the layout are only tested, as is that an errand
+can be seen when a key reaches it.
 One more test has two simple players try a hundred weeks. The one that drains its dice ends with a
-cloud of about 36% on average, and the one that rushes in with about 69%.
+cloud of about 36% on average, and the one that rushes in with about 69%. A third follows every hint
+for a thousand weeks, and wins about 62% of the big deals.
 
 ## The code
 
@@ -187,17 +211,18 @@ It's all in site/src, with each file's tests and styles beside it.
 
 | Part | Files |
 |-|-|
-| The rules, with no page in them | die, dice, luck, cup, pairs, odds, calendar, errands, agenda, week, planner, report, rescue |
+| The rules, with no page in them | die, dice, luck, cup, pairs, odds, calendar, errands, agenda, week, planner, draining, hint, report, rescue |
+| Why the short cut in draining is exact | draining_proof |
 | The state | game, save, saved_game, commands |
 | The views | app, damage_notice, masthead, planner_view, stage, errand_list, dice_tray, die_face, roller, ending, diary, frame |
-| The words and the drawings | stories, words, art/ |
+| The words and the drawings | stories, words, hint_words, art/ |
 
 A save is a week's number and its moves, which are played again on loading. So changing how weeks
 are dealt, or which errands there are, can spoil saved weeks. Tests pin two weeks and a save for that
 reason. model.tests has the plain model, which must stay apart from the rules that it checks.
 
-The page uses Stet's look, icons, dialog, toasts, tooltips and shortcuts. It keeps to light colors,
-like a printed comic. It leaves out extra/sortable, since errands are picked one at a time as the dice
-change and there's no list to reorder, and extra/data_table, since the planner is a timeline and the
-errands are buttons. The notice about a damaged save isn't a toast, since that would cover Roll on a
-phone, and can't be taken down when the game saves.
+The page uses Stet's look, icons, dialog, toasts, tooltips and shortcuts, and extra/data_table for the
+ending's list. It keeps to light colors, like a printed comic. It leaves out extra/sortable, since
+errands are picked one at a time as the dice change and there's no list to reorder. The notice about a
+damaged save and a hint's sentence aren't toasts, since those would cover Roll on a phone, and can't be
+taken down when the game saves or the pick changes.
