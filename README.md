@@ -73,6 +73,26 @@ was taken. One that was tried while it showed a drained chance is marked as *rus
 even if it was won. Beside the big deals won is the number expected: the sum of the exact chances that
 were taken on big deals, to one decimal, with halves rounded up.
 
+## Links
+
+"Copy my week" ends its postcard with "Play this week: " and a link: the page's own address with
+`?week=7`, and no other query or fragment. Whoever follows it plays that week from Monday morning, with
+full dice, a cloud of 100% and their own rolls. It's an ordinary week, which is saved, counts toward
+the smallest cloud and leads to week 8.
+
+- With no save, or no turn played in the saved week, the link's week starts at once.
+- Otherwise it would tear out a diary, so the page asks first, even if that's a diary of the same week.
+  It also asks if the save is damaged, so that the player hears of that before it's saved over. After a
+  no, nothing has changed.
+- The smallest cloud is kept. A finished week that's torn out counts toward it, as it does when the next
+  week is started, and an unfinished one doesn't.
+- The number is in plain digits, from 1 to 9223372036854775807, and may have leading zeros. It's read
+  after an address's escapes, so `%37` is 7. The first `week` counts, and other parameters are ignored.
+- If `week` is anything else, the page opens as it would without it, and a notice at the top says that
+  the link is broken. It doesn't block play, and stays until it's dismissed or the dice are rolled.
+- Once a link has been followed, declined or found broken, its query is taken out of the address. So a
+  reload goes on with the saved week, and doesn't ask again.
+
 ## Saves
 
 The browser keeps the current week and your smallest final cloud, and a reload doesn't take back a
