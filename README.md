@@ -241,8 +241,9 @@ A save is a week's number and its moves, which are played again on loading. So c
 are dealt, or which errands there are, can spoil saved weeks. Tests pin two weeks and a save for that
 reason. model.tests has the plain model, which must stay apart from the rules that it checks.
 
-The page uses Stet's look, icons, dialog, toasts, tooltips and shortcuts, and extra/data_table for the
-ending's list. It keeps to light colors, like a printed comic. It leaves out extra/sortable, since
-errands are picked one at a time as the dice change and there's no list to reorder. The notice about a
-damaged save and a hint's sentence aren't toasts, since those would cover Roll on a phone, and can't be
-taken down when the game saves or the pick changes.
+The page uses Stet's look, icons, dialog, toasts, tooltips and shortcuts. It keeps to light colors, like
+a printed comic. The ending's list is a plain table, since extra/data_table adds 29 KB to the download
+and opts out of a check on outside text, which package.stet forbids. The page leaves out extra/sortable,
+since errands are picked one at a time as the dice change and there's no list to reorder. The notice
+about a damaged save and a hint's sentence aren't toasts, since those would cover Roll on a phone, and
+can't be taken down when the game saves or the pick changes.

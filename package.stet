@@ -6,5 +6,7 @@ limits site
   // Nothing else may choose the numbers that the dice draw.
   nobody may use Random.implement
   only site/src/app may use site/src/luck.Luck.implement
+  // Addresses and saves come from outside, so no check on outside text may be skipped.
+  nobody may use other opt-outs
 
 ui site/

@@ -38,7 +38,7 @@ dt { color: var(--faint-ink); font-size: 0.85rem }
 dd { margin: 0; font-size: 1.5rem; font-weight: 800 }
 
 .fates { font-size: 0.88rem }
-.fates :global(:is(th, td)) { min-width: 0; height: auto; padding: 0.25rem 0.5rem; background: var(--sheet) }
+th, td { height: auto; padding: 0.25rem 0.5rem }
 .big { font-weight: 800 }
 
 .row { gap: 0.9rem }
@@ -53,5 +53,5 @@ dd { margin: 0; font-size: 1.5rem; font-weight: 800 }
 @media (width < 42rem) {
   .ending { grid-column: 1 }
   .fates { font-size: 0.8rem }
-  .fates :global(:is(th, td)) { padding-inline: 0.25rem }
+  th, td { padding-inline: 0.25rem }
 }

@@ -1,6 +1,5 @@
 // What takes the place of the errands and the dice on Sunday night.
 import icons { Icon }
-import extra/data_table
 import widgets/dialog
 import widgets/toasts
 import ./calendar { day_names, turns_a_day, turns_a_week }
@@ -71,31 +70,34 @@ pub view Ending(week: Week) {
 fn in_tenths(tenths: Int) -> Text { "{tenths / 10}.{tenths % 10}" }
 
 view Fates(week: Week) {
-  live columns = [
-    data_table.column("errand", "Errand", sortable: false, cell_class: "wrap"),
-    data_table.column("result", "Result", sortable: false),
-    data_table.column("chance", "Chance", sortable: false),
-    data_table.column("rushed", "Timing", cell_class: "wrap", has_data: false),
-  ]
-
-  live table = data_table.table(fates(week), fate => fate.errand.name, @columns)
-
-  <data_table.Table class="fates" table={@table} label="The errands, by deadline" cards={false}>
-    view cell(fate, field) {
-      match field {
-        "errand" => <span class.big={fate.errand.kind == :big}>{fate.errand.title}</span>
-        "result" => <span
-          class="tag"
-          class.good={fate.result == :won}
-          class.bad={fate.result != :won}
-        >
-          {fate.result.label}
-        </span>
-        "chance" => if fate.chance is some(percent) { "{percent}%" } else { "–" }
-        else => if fate.drained_chance is some(percent) { "Rushed: {percent}% drained" }
+  <table class="fates" aria-label="The errands, by deadline">
+    <thead>
+      <tr>
+        <th scope="col">"Errand"</th>
+        <th scope="col">"Result"</th>
+        <th scope="col" class="number">"Chance"</th>
+        <th scope="col">"Timing"</th>
+      </tr>
+    </thead>
+    <tbody>
+      for fate in fates(week) key fate.errand {
+        <tr>
+          <td class.big={fate.errand.kind == :big}>{fate.errand.title}</td>
+          <td>
+            <span class="tag" class.good={fate.result == :won} class.bad={fate.result != :won}>
+              {fate.result.label}
+            </span>
+          </td>
+          <td class="number">
+            if fate.chance is some(percent) { "{percent}%" } else { "–" }
+          </td>
+          <td>
+            if fate.drained_chance is some(percent) { "Rushed: {percent}% drained" }
+          </td>
+        </tr>
       }
-    }
-  </data_table.Table>
+    </tbody>
+  </table>
 }
 
 view Tally(label: Str, share: Share) {

@@ -1,5 +1,4 @@
 // Sums up a finished week.
-import fields
 import ./agenda { Appointment }
 import ./calendar { day_names, turns_a_day }
 import ./draining { chance_if_better }
@@ -57,7 +56,6 @@ pub table Result | label: Str {
 // What became of an appointment. `chance` is the percent that was taken, and `drained_chance` the
 // one that it showed then, if it was rushed.
 pub data Fate { errand: Errand, result: Result, chance: Int? = none, drained_chance: Int? = none }
-pub Fate is fields.Fields
 
 // The appointments of a finished week, by deadline.
 pub fn fates(week: Week) -> List<Fate> {
