@@ -1,4 +1,5 @@
 // What takes the place of the errands and the dice on Sunday night.
+import browser
 import icons { Icon }
 import widgets/dialog
 import widgets/toasts
@@ -26,7 +27,7 @@ pub view Ending(week: Week) {
   action copy_postcard() {
     skip if running
 
-    is_copied = await Clipboard.write(postcard(week))
+    is_copied = await Clipboard.write(postcard(week, window.origin + Window.address()))
     toasts.show(
       if is_copied { "Copied. Go and tell someone." } else { "This browser wouldn't copy it." }
     )

@@ -81,7 +81,21 @@ test "the week can be copied for a friend" {
   tab.click("Copy my week")
   lines = (tab.copied() else "").lines()
   expect lines[..3] == ["Use Up the Bad Luck, week 1", "🌞💧🌞🌞 Mon", "🌈⚡🌞💧 Tue"]
-  expect lines.size == 9 and lines[8] == "Severe weather: the cloud has grown by 24%."
+  expect lines.size == 10 and lines[8] == "Severe weather: the cloud has grown by 24%."
+  expect lines[9] == "Play this week: https://page.test/?week=1"
+}
+
+test "a postcard's link has the page's address and the postcard's own week, and nothing else" {
+  var week = Week(7)
+  idle(edit week, 28)
+  tab = open_week(week)
+  tab.visit("/?from=chat")
+  tab.click("Read the diary")
+  expect tab.address() == "/?from=chat#diary"
+  tab.click("Copy my week")
+  lines = (tab.copied() else "").lines()
+  expect lines[0] == "Use Up the Bad Luck, week 7"
+  expect lines[9..] == ["Play this week: https://page.test/?week=7"]
 }
 
 test "the next week starts afresh, can be played to its end, and remembers the last" {

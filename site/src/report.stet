@@ -3,6 +3,7 @@ import ./agenda { Appointment }
 import ./calendar { day_names, turns_a_day }
 import ./draining { chance_if_better }
 import ./errands { Errand, Kind }
+import ./link { link_to }
 import ./odds { Odds }
 import ./week { Entry, Week }
 import ./words { shrinkage }
@@ -103,14 +104,16 @@ fn low_faces(entry: Entry) -> Int {
   entry.throw.hand().count(color => entry.throw.face(color) is some(1..=3))
 }
 
-// The week as a few lines to send to a friend, with a symbol for each turn.
-pub fn postcard(week: Week) -> Text {
+// The week as a few lines to send to a friend, with a symbol for each turn. It ends with a link to
+// that week, on the page that's at `address`.
+pub fn postcard(week: Week, address: Str) -> Text {
   var text = "Use Up the Bad Luck, week {week.number}\n"
   for day, entries in week.diary.chunks(turns_a_day) {
     text.add("{entries.map(symbol).join("")} {day_names[day][..3]}\n")
   }
 
-  text + "{verdict(week.cloud()).title}: the cloud has {shrinkage(week.cloud())}."
+  text.add("{verdict(week.cloud()).title}: the cloud has {shrinkage(week.cloud())}.\n")
+  text + "Play this week: " + link_to(address, week.number)
 }
 
 fn symbol(entry: Entry) -> Text {
