@@ -11,6 +11,7 @@ import ./dice_tray { DiceTray }
 import ./ending { Ending }
 import ./errand_list { ErrandList }
 import ./game
+import ./invitation
 import ./luck { Luck, RandomLuck }
 import ./masthead { Masthead }
 import ./planner_view { Planner }
@@ -37,13 +38,20 @@ claim never uses Cup.lift except [save.store_change]
 // A diary is only torn out once the player has said yes.
 claim before SavedGame.restart_week(_, _) { dialog.confirm returned true }
 claim before SavedGame.start_next_week(_, _) { dialog.confirm returned true }
-claim before save.store_change(_, change) { change is :play(_, _) or dialog.confirm returned true }
+
+claim before save.store_change(seen, change) {
+  change is :play(_, _)
+    or (change is :start_week(_) and seen.diary.is_empty())
+    or dialog.confirm returned true
+}
 
 // There's no other way to write to the save, or to remove it.
 claim never uses Storage except [Storage.get, save.store_change, save.store_rescue]
 
 view Page() {
   var listener = shortcuts.Listener()
+
+  task open_link { await invitation.follow_link() }
 
   <main
     on.keydown={

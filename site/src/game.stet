@@ -7,7 +7,7 @@ import ./hint { hint_for }
 import ./hint_words { explain }
 import ./luck { Luck }
 import ./save
-import ./week { Week }
+import ./week { Week, WeekNumber }
 
 // While the dice are rolling, the page goes on showing the week as it was `before`.
 pub data Tumble { before: Week, showing: Throw, has_landed: Bool }
@@ -105,6 +105,13 @@ pub fn start_next_week(seen: Week) {
 
 pub fn restart_week(seen: Week) {
   if save.apply(seen, :restart_week) { begin_week() } else { say_outdated() }
+}
+
+// This is only called as the page opens, so there's no pick to forget.
+pub fn start_linked_week(seen: Week, number: WeekNumber) -> Bool {
+  is_started = save.apply(seen, :start_week(number))
+  if not is_started { say_outdated() }
+  is_started
 }
 
 fn say_outdated() {

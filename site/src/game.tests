@@ -1,20 +1,13 @@
 import json
 import test_tabs { BrowserTab, css, wait }
-import ./helpers { idle }
+import ./helpers { week_at }
 import ./page_helpers { open_week, saved_week, storage_key }
-import ./week { WeekNumber }
 import ./saved_game { SavedGame }
 
 with test_tabs
 
 // Each way in which the page changes the save.
-type Change = roll | restart | next_week
-
-fn week_at(number: WeekNumber, turn: Int) -> Week {
-  var played = Week(number)
-  idle(edit played, turn)
-  played
-}
+type Change = roll | restart | next_week | link
 
 // Opens week 2, and takes every step of the change but the last. Returns the control that's left.
 fn Change.begin(self) -> (BrowserTab, Text) {
@@ -30,6 +23,10 @@ fn Change.begin(self) -> (BrowserTab, Text) {
     }
     :next_week => {
       tab.click("Start week 3")
+      (tab, "Tear it out")
+    }
+    :link => {
+      tab.visit("/?week=7")
       (tab, "Tear it out")
     }
   }
@@ -49,7 +46,8 @@ test "no control changes a week that the player wasn't looking at" {
 }
 
 test "each control changes the week that the player was looking at" {
-  (change, number, turn) = each((Change.roll, 2, 10), (:restart, 2, 0), (:next_week, 3, 0))
+  (change, number, turn) =
+    each((Change.roll, 2, 10), (:restart, 2, 0), (:next_week, 3, 0), (:link, 7, 0))
   (tab, control) = change.begin()
   tab.click(control)
   wait(2s)

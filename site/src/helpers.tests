@@ -1,7 +1,7 @@
 import ./dice { Color, Dice, Throw }
 import ./die { Die, Face, all_faces }
 import ./errands { Errand }
-import ./week { Week }
+import ./week { Week, WeekNumber }
 
 // A die that has just these faces left.
 pub fn die_with(left: [Face]) -> Die {
@@ -25,6 +25,12 @@ pub fn potter(edit week: Week, throws: [Throw]) {
 // Passes some turns on trifles, rolling Plum's lowest face each time.
 pub fn idle(edit week: Week, turns: Int) {
   for _ in 0..turns { potter(edit week, [Throw { plum: week.dice.plum.left[0] }]) }
+}
+
+pub fn week_at(number: WeekNumber, turn: Int) -> Week {
+  var played = Week(number)
+  idle(edit played, turn)
+  played
 }
 
 // Tuesday morning of the first week, when the dentist is due. Cherry has 5 and 6 left, Pear has 1,

@@ -15,19 +15,23 @@ pub fn SavedGame.new(take week: Week = Week(1), best_cloud: CloudSize? = none) -
   SavedGame { week, best_cloud }
 }
 
-pub type Change = play(Errand, Cup) | restart_week | start_next_week
+pub type Change = play(Errand, Cup) | restart_week | start_next_week | start_week(WeekNumber)
 
 pub fn SavedGame.apply(edit self, seen: Week, change: Change) -> Bool {
-  // Only the two changes that the player is asked about can replace the week or drop a turn.
-  claim if change is not :restart_week | :start_next_week {
+  // Only the three changes that start a week can replace the week or drop a turn.
+  claim if change is not :restart_week | :start_next_week | :start_week(_) {
     @week.number == old @week.number
       and every turn, entry in old @week.diary { @week.diary.get(turn) == entry }
   }
+
+  // Whatever the change, no diary is lost but the one that was seen.
+  claim if old @week != seen { identical(self, old self) }
 
   match change {
     :play(errand, cup) => @play(seen, errand, cup.lift())
     :restart_week => @restart_week(seen)
     :start_next_week => @start_next_week(seen)
+    :start_week(number) => @start_week(seen, number)
   }
 }
 
@@ -75,9 +79,14 @@ pub fn SavedGame.start_next_week(edit self, seen: Week) -> Bool {
       and @best_cloud == min(before.week.cloud(), before.best_cloud else Int.max_value())
   }
 
-  if @week != seen or not @week.is_over() { return false }
-  @best_cloud = min(@week.cloud(), @best_cloud else @week.cloud())
-  @week = Week(@week.next_number())
+  @week.is_over() and @start_week(seen, @week.next_number())
+}
+
+// The week that's left behind counts toward the smallest cloud if it was finished.
+pub fn SavedGame.start_week(edit self, seen: Week, number: WeekNumber) -> Bool {
+  if @week != seen { return false }
+  if @week.is_over() { @best_cloud = min(@week.cloud(), @best_cloud else @week.cloud()) }
+  @week = Week(number)
   true
 }
 

@@ -59,7 +59,7 @@ pub fn Week.new(number: WeekNumber) -> Week {
   Week { number, agenda: Agenda.for_week(number), dice: Dice {}, diary: [] }
 }
 
-// Only a save that was edited by hand can run out of numbers, and then they start again.
+// A link can lead to the largest number, and after that they start again.
 pub fn Week.next_number(self) -> WeekNumber { @number.checked_add(1) else 1 }
 
 // The turn that's about to be played.
