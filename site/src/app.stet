@@ -4,7 +4,6 @@ import widgets/toasts
 import widgets/tooltips
 import ./commands
 import ./cup { Cup }
-import ./damage_notice { DamageNotice }
 import ./diary { Diary }
 import ./dice { Dice }
 import ./dice_tray { DiceTray }
@@ -14,6 +13,7 @@ import ./game
 import ./invitation
 import ./luck { Luck, RandomLuck }
 import ./masthead { Masthead }
+import ./notices { Notices }
 import ./planner_view { Planner }
 import ./rescue { rescue }
 import ./roller { Roller }
@@ -58,9 +58,7 @@ view Page() {
       if @listener.press(event, commands.commands) is some(wanted) { commands.run(wanted) }
     }
   >
-    if save.shows_notice {
-      <DamageNotice week={save.current.week} on.dismiss={save.dismiss_notice()}/>
-    }
+    <Notices/>
     <Masthead/>
     <Planner/>
     <div class="board">

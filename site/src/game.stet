@@ -5,6 +5,7 @@ import ./dice { Color, Throw }
 import ./errands { Errand }
 import ./hint { hint_for }
 import ./hint_words { explain }
+import ./invitation
 import ./luck { Luck }
 import ./save
 import ./week { Week, WeekNumber }
@@ -75,6 +76,7 @@ pub action roll() {
   chosen = @errand else return
   if @hand.is_empty() { return }
   @hint_sentence = none
+  invitation.dismiss_notice()
   before = copy @week
   cup = Cup(before.dice, @hand)
 

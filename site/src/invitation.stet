@@ -6,9 +6,15 @@ import ./link { read_link }
 import ./save
 import ./week { Week, WeekNumber }
 
+// Whether the page says that the link was broken.
+pub var shows_notice = false
+
+pub fn dismiss_notice() { @shows_notice = false }
+
 pub fn follow_link() {
   match read_link(Window.address()) {
-    :absent | :broken => return
+    :absent => return
+    :broken => @shows_notice = true
     :week(number) => await offer_week(number)
   }
 

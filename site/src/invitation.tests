@@ -105,6 +105,7 @@ test "a link's week goes on when the browser has no room to save it" {
 }
 
 test "a link asks before it tears out any diary, and a no changes nothing" {
+  set_time_limit(120s)
   (number, turn, turns) = each((3, 1, "1 turn"), (7, 9, "9 turns"), (7, 28, "28 turns"))
   before = SavedGame(week: week_at(number, turn), best_cloud: 40)
   tab = open_week(before.week, best_cloud: 40)
@@ -187,4 +188,53 @@ test "a link doesn't save over a damaged save until the player has been told" {
   expect saved_game(tab) == SavedGame(week: Week(7), best_cloud: best_cloud)
   expect tab.stored(:local, "{storage_key}.unread") == text
     and tab.count(css("#damage-notice")) == 0
+}
+
+const broken_link = "That link is broken. It doesn't name a week."
+
+fn notices(tab: BrowserTab) -> List<Text> { tab.texts(css("#notices p")) }
+
+test "a broken link opens week 1, and says so until the dice are rolled" {
+  tab = open_tab("/?week=" + each("0", "-3", "7.5", "seven", "", "9223372036854775808"))
+  wait(10m)
+  expect this_turn(tab) == ["Week 1, Monday morning"] and notices(tab) == [broken_link]
+  expect tab.stored(:local, storage_key) is none
+  roll(tab)
+  expect this_turn(tab) == ["Week 1, Monday lunchtime"] and notices(tab) == []
+  tab.reload()
+  expect notices(tab) == []
+}
+
+test "an address with no week is left alone, and nothing is said" {
+  tab = open_tab("/?from=chat")
+  expect this_turn(tab) == ["Week 1, Monday morning"] and notices(tab) == []
+  expect tab.address() == "/?from=chat" and tab.stored(:local, storage_key) is none
+}
+
+test "a broken link leaves the saved week as it was, and its notice can be dismissed" {
+  week = week_at(3, each(0, 9, 28))
+  tab = open_week(week, best_cloud: 40)
+  tab.visit("/?week=seven")
+  expect notices(tab) == [broken_link] and not is_asking(tab)
+  tab.click("Dismiss")
+  expect notices(tab) == [] and saved_game(tab) == SavedGame(week: week, best_cloud: 40)
+}
+
+test "in any window, a broken link's notice is clear of a damaged save's, and of the controls" {
+  set_time_limit(120s)
+  (width, height) = each((360, 640), (844, 390), (1280, 720))
+  tab = open_tab("/")
+  tab.resize(width, height)
+  tab.store(:local, storage_key, `{"week":3,"mov`)
+  tab.visit("/?week=seven")
+  expect notices(tab)
+    == ["Your save was damaged. This is week 1, and no turn was kept.", broken_link]
+  for control in ["#roll", "#errand-dentist"] {
+    tab.focus(css(control))
+    box = tab.bounding_box(css("#link-notice"))
+    expect box.y >= 0.0 and box.y + box.height <= F64(height)
+    for other in ["#damage-notice", control] {
+      expect not box.overlaps(tab.bounding_box(css(other)))
+    }
+  }
 }

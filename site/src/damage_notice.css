@@ -1,19 +1,0 @@
-/* It's sticky, since a browser may reopen the page partway down. */
-#damage-notice {
-  position: sticky;
-  top: 0.25rem;
-  z-index: 3;
-  display: flex;
-  align-items: center;
-  gap: 0.5rem;
-  padding: 0.2rem 0.3rem 0.2rem 0.7rem;
-  border: var(--outline);
-  border-radius: var(--radius);
-  background: var(--bad-wash);
-}
-
-p { flex: 1; font-size: 0.9rem; line-height: 1.25; overflow-wrap: anywhere }
-button { color: var(--ink); font-weight: 700 }
-
-/* Whatever is scrolled into view stops clear of it. */
-:global(html:has(#damage-notice)) { scroll-padding-top: 5rem }
