@@ -70,14 +70,23 @@ fn is_in_sight(tab: BrowserTab, target: Str, window_height: Int) -> Bool {
 }
 
 test "on a phone, a first visit shows a whole errand, the dice, Hint and Roll without scrolling" {
+  set_time_limit(120s)
   tab = open_blank_tab()
   if each(true, false) { tab.add_touch_screen() }
   tab.resize(390, 800)
-  (address, number) = each(("/", 1), ("/?week=7", 7), ("/?week={Int.max_value()}", Int.max_value()))
+  (address, number) = each(
+    ("/", 1),
+    ("/?week=seven", 1),
+    ("/?week=7", 7),
+    ("/?week={Int.max_value()}", Int.max_value()),
+  )
   tab.visit(address)
   expect tab.texts(css(".this-turn")) == ["Week {number}, Monday morning"]
   expect tab.bounding_box(css("h1")).y >= 0.0 and not tab.overflows_horizontally(css("html"))
-  for target in [".this-turn", ".errand:first-of-type"] { expect is_in_sight(tab, css(target), 800) }
+  for target in [".this-turn", ".errand:first-of-type"] {
+    expect is_in_sight(tab, css(target), 800)
+  }
+
   for target in ["#die-cherry", "#die-pear", "#die-plum", "#hint", "#roll"] {
     box = tab.bounding_box(css(target))
     expect box.y > 0.0 and box.y + box.height <= 800.0

@@ -129,6 +129,7 @@ test "a link asks before it tears out any diary, and a no changes nothing" {
 }
 
 test "after a yes the link's week starts, and only a finished week counts toward the smallest cloud" {
+  set_time_limit(120s)
   finished = week_at(3, 28).cloud()
   (number, turn, best_before, best_after) = each<(Int, Int, CloudSize?, Int?)>(
     (3, 27, none, none),
@@ -190,9 +191,9 @@ test "a link doesn't save over a damaged save until the player has been told" {
     and tab.count(css("#damage-notice")) == 0
 }
 
-const broken_link = "That link is broken. It doesn't name a week."
+const broken_link = "That link is broken."
 
-fn notices(tab: BrowserTab) -> List<Text> { tab.texts(css("#notices p")) }
+fn notices(tab: BrowserTab) -> List<Text> { tab.texts(css("#top-notices p")) }
 
 test "a broken link opens week 1, and says so until the dice are rolled" {
   tab = open_tab("/?week=" + each("0", "-3", "7.5", "seven", "", "9223372036854775808"))

@@ -5,7 +5,7 @@ import ./save
 
 pub view Notices() {
   if save.shows_notice or invitation.shows_notice {
-    <div id="notices">
+    <div id="top-notices">
       if save.shows_notice {
         week = save.current.week
         <Notice id="damage-notice" on.dismiss={save.dismiss_notice()}>
@@ -15,8 +15,7 @@ pub view Notices() {
       }
       if invitation.shows_notice {
         <Notice id="link-notice" on.dismiss={invitation.dismiss_notice()}>
-          <b>"That link is broken. "</b>
-          "It doesn't name a week."
+          <b>"That link is broken."</b>
         </Notice>
       }
     </div>
