@@ -11,6 +11,7 @@ import ./ending { Ending }
 import ./errand_list { ErrandList }
 import ./game
 import ./invitation
+import ./link { read_link }
 import ./luck { Luck, RandomLuck }
 import ./masthead { Masthead }
 import ./notices { Notices }
@@ -43,6 +44,11 @@ claim before save.store_change(seen, change) {
   change is :play(_, _)
     or (change is :start_week(_) and seen.diary.is_empty())
     or dialog.confirm returned true
+}
+
+// The only way to choose a week is by a link, and then it's the one that the link names.
+claim before save.store_change(_, change) {
+  if change is :start_week(number) { read_link returned :week(number) }
 }
 
 // There's no other way to write to the save, or to remove it.

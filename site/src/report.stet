@@ -107,6 +107,9 @@ fn low_faces(entry: Entry) -> Int {
 // The week as a few lines to send to a friend, with a symbol for each turn. It ends with a link to
 // that week, on the page that's at `address`.
 pub fn postcard(week: Week, address: Str) -> Text {
+  claim result.starts_with("Use Up the Bad Luck, week {week.number}\n")
+  claim result.ends_with("\nPlay this week: " + link_to(address, week.number))
+
   var text = "Use Up the Bad Luck, week {week.number}\n"
   for day, entries in week.diary.chunks(turns_a_day) {
     text.add("{entries.map(symbol).join("")} {day_names[day][..3]}\n")

@@ -1,7 +1,7 @@
 // What the browser keeps between visits.
 import json { Json }
 import ./cup { Cup }
-import ./dice { Throw }
+import ./dice { Color, Throw }
 import ./errands { Errand }
 import ./week { CloudSize, Week, WeekNumber }
 
@@ -24,8 +24,16 @@ pub fn SavedGame.apply(edit self, seen: Week, change: Change) -> Bool {
       and every turn, entry in old @week.diary { @week.diary.get(turn) == entry }
   }
 
+  claim if change is :start_week(number) and old @week == seen {
+    succeeds and result and @week.number == number and @week.diary.is_empty()
+  }
+
   // Whatever the change, no diary is lost but the one that was seen.
   claim if old @week != seen { identical(self, old self) }
+
+  // A smallest cloud is never lost, and a new one is always what a finished week ended with.
+  claim if old @best_cloud is some(best) { @best_cloud is some(kept) and kept <= best }
+  claim @best_cloud == old @best_cloud or (seen.is_over() and @best_cloud == seen.cloud())
 
   match change {
     :play(errand, cup) => @play(seen, errand, cup.lift())
@@ -84,8 +92,27 @@ pub fn SavedGame.start_next_week(edit self, seen: Week) -> Bool {
 
 // The week that's left behind counts toward the smallest cloud if it was finished.
 pub fn SavedGame.start_week(edit self, seen: Week, number: WeekNumber) -> Bool {
+  spec before = old self
+  claim result == (before.week == seen)
+  claim if not result { identical(self, before) }
+  claim if result {
+    @week.number == number
+      and @week.diary.is_empty()
+      and @week.cloud() == 100
+      and every color: Color { @week.dice.die(color).left.size == 6 }
+  }
+
+  claim if result and before.week.is_over() {
+    @best_cloud == min(before.week.cloud(), before.best_cloud else Int.max_value())
+  } else {
+    @best_cloud == before.best_cloud
+  }
+
   if @week != seen { return false }
-  if @week.is_over() { @best_cloud = min(@week.cloud(), @best_cloud else @week.cloud()) }
+  if @week.is_over() {
+    @best_cloud = min(@week.cloud(), @best_cloud else @week.cloud())
+  }
+
   @week = Week(number)
   true
 }
