@@ -14,16 +14,12 @@ pub fn link_to(address: Str, number: WeekNumber) -> Text {
   "{address.cut('#').0.cut('?').0}?week={number}"
 }
 
+// A link's query has one parameter, whose digits decode to themselves and give the number back.
 proof fn query_reads_back(number: WeekNumber) {
   claim url.params_of("week={number}") == [url.SpecParam { name: "week", value: decimal(number) }]
   claim decimal(number).parse_digits(10) == some(number)
 
   digits = decimal(number)
-  query = "week=" + digits
-  number_reads_back(number, 0)
-  prove every c in digits { '0' <= c <= '9' }
-  parts_one(query, '&')
-  prove url.encoded_pairs(query) == [query]
   cut_join("week", '=', digits)
   unescaped_text_decodes_to_itself("week")
   unescaped_text_decodes_to_itself(digits)
