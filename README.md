@@ -202,20 +202,38 @@ Nothing is dropped without telling the player.**
   they're good. The diary has the first moves in order, and with a good number it only stops at one
   that couldn't be read or breaks the rules. The rules above about dice and deadlines hold for it too.
 - Only tested: reading those parts from the text, the notice, and putting the text aside, also with
-  two tabs or no room to save.
+  two tabs or no room to save. So is that a link asks before it saves over a damaged save.
 
 **A diary is only torn out when the player has seen it and said yes.**
-- Proved: a roll, a restart or a move to the next week changes nothing unless the saved week is the
-  one that it was chosen from. A roll that the rules allow is then accepted. Rolling and starting again
-  keep the week's number and the smallest cloud. Only a finished week leads to the next, which keeps
-  the smaller of the two clouds.
-- Proved: the page only starts a week again, or starts the next, after a yes in a dialog. That rests
-  on Stet's experimental model of a page. Any other change keeps the week's number and every turn.
+- Proved: a roll, a restart, a link or a move to the next week changes nothing unless the saved week is
+  the one that it was chosen from. A roll that the rules allow is then accepted. Rolling and starting
+  again keep the week's number and the smallest cloud. Only a finished week leads to the next, which
+  keeps the smaller of the two clouds.
+- Proved: the page only starts a week again, or starts the next, after a yes in a dialog. A link's week
+  needs a yes too, unless no turn has been played. That rests on Stet's experimental model of a page.
+  Any other change keeps the week's number and every turn.
 - Checked by the compiler: only two one-line functions in save.stet can write to the browser's storage
   or remove anything from it. One saves those changes, and the other saves a damaged save's rescue.
 - Only tested: that each control passes the week that the player saw, also with two tabs, and that a
   yes is only used for what it was asked about. So are those two lines themselves, since a claim can't
   see into Stet's storage slot. Read any edit to them with care.
+
+**A postcard's link leads to the very week that the postcard names, for any number that a save can hold.**
+- Proved: a postcard's first line names its week, and it ends with the link for that number. Whatever
+  the page's address, that link is read back as the same number, and starting it gives that week.
+- Only tested: that the page hands over its own address, when it copies and when it opens, and that it
+  then follows the link or asks. So are the other ways to write a link, and which ones are broken.
+
+**A link carries a week's number and nothing else. No address can set a roll, a cloud or the smallest
+cloud.**
+- Proved: a postcard's link is the address up to its query or fragment, and then just `?week=` and the
+  number.
+- Proved: the only week that the page starts for a link is the one that was read from it. That rests on
+  Stet's experimental model of a page. The week has no turn played, full dice and a cloud of 100%, and
+  its throws come from fair rolls, as above.
+- Proved: no roll, restart, link or next week loses the smallest cloud or makes it larger. If it changes,
+  it's to the cloud that the player's own finished week ended with.
+- Only tested: that nothing else in an address changes the game, and that the query is then taken out.
 
 Which dice are sour or sweet is proved. So is what the ending's list is given: each errand's result,
 the chance that was taken, and the drained chance of the dice as they were on that turn. The rest of
@@ -231,19 +249,19 @@ It's all in site/src, with each file's tests and styles beside it.
 
 | Part | Files |
 |-|-|
-| The rules, with no page in them | die, dice, luck, cup, pairs, odds, calendar, errands, agenda, week, planner, draining, hint, report, rescue |
+| The rules, with no page in them | die, dice, luck, cup, pairs, odds, calendar, errands, agenda, week, planner, draining, hint, report, rescue, link |
 | Why the short cut in draining is exact | draining_proof |
-| The state | game, save, saved_game, commands |
-| The views | app, damage_notice, masthead, planner_view, stage, errand_list, dice_tray, die_face, roller, ending, diary, frame |
+| The state | game, save, saved_game, commands, invitation |
+| The views | app, notices, masthead, planner_view, stage, errand_list, dice_tray, die_face, roller, ending, diary, frame |
 | The words and the drawings | stories, words, hint_words, art/ |
 
 A save is a week's number and its moves, which are played again on loading. So changing how weeks
-are dealt, or which errands there are, can spoil saved weeks. Tests pin two weeks and a save for that
-reason. model.tests has the plain model, which must stay apart from the rules that it checks.
+are dealt, or which errands there are, can spoil saved weeks, and change where old links lead. Tests pin
+two weeks and a save for that reason. model.tests has the plain model, which must stay apart from the rules that it checks.
 
 The page uses Stet's look, icons, dialog, toasts, tooltips and shortcuts. It keeps to light colors, like
 a printed comic. The ending's list is a plain table, since extra/data_table adds 29 KB to the download
 and opts out of a check on outside text, which package.stet forbids. The page leaves out extra/sortable,
-since errands are picked one at a time as the dice change and there's no list to reorder. The notice
-about a damaged save and a hint's sentence aren't toasts, since those would cover Roll on a phone, and
-can't be taken down when the game saves or the pick changes.
+since errands are picked one at a time as the dice change and there's no list to reorder. The notices
+about a damaged save or a broken link, and a hint's sentence, aren't toasts, since those would cover Roll
+on a phone, and can't be taken down when the game saves or the pick changes.
