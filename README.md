@@ -119,126 +119,118 @@ There are some limits:
 
 ## The rules that it keeps
 
-No proof says what the page draws, or that a call can't panic. For the drawing, a test plays four
-whole weeks on the page, and compares every turn's faces, chances, drained chances, hints, warnings,
-missed deadlines and cloud with a plain model, and then the ending's list.
+Each rule is in bold, and the lines under it say how much of it is proved. Three gaps apply to them all:
+- What the page shows is only tested. One test plays four whole weeks on the page. It compares every
+  turn's faces, chances, drained chances, hints, warnings, missed deadlines and cloud with a plain model,
+  and then the ending's list.
+- No proof says that the page can't stop with an error.
+- The proofs that say "the page only" rest on Stet's model of a page, which is experimental.
 
 **A die never repeats a face until all six have appeared, and then it refills completely.**
 - Proved: no face comes up twice in a round of six, a die has just the faces that its round hasn't
   shown, and the sixth roll restores all six. A turn leaves the dice that weren't thrown alone, and
-  the faces recorded in the diary are the dice's own rolls. That holds for a loaded week too.
-- Only tested: that the page draws those faces, also when the browser has no room to save.
+  the faces in the diary are the dice's own rolls. That holds for a loaded week too.
 
 **Every errand's displayed chance uses exactly the faces remaining.**
-- Proved: a chance is the share of winners in a list that has every combination of the picked dice's
-  remaining faces, once each, and nothing else. A throw wins if its faces add up to the goal or
-  better. The chance is rounded to a whole percent that's less than a point out, and is 100% only if
-  every throw wins and 0% only if none does.
-- Proved: a roll draws one random number, and each throw in that list has exactly one number that
-  leads to it. Any of those throws can be played on an errand that's on offer, and the diary then
-  records the same chance. The page only plays a throw that came from such a roll of that week's
-  dice, or from a save. That last proof rests on Stet's experimental model of a page.
-- Checked by the compiler: no code can lift the cup on a throw until the turn is being saved. So it
-  can't look at one and roll again, for any errand, dice or state of the week.
-- Assumed: that the browser's random numbers are equally likely.
-- Only tested: that the page shows each errand its own chance, and that Roll throws the dice in the
-  hand, on the errand that was picked. These tests choose the numbers that are drawn. They try the
-  lowest and the highest throw for all 25 errands with all seven hands, and all 216 for one interview.
-  Another counts the throws of 120 presses with the browser's own numbers.
+- Proved: a chance counts every combination of the picked dice's remaining faces once, and nothing else.
+  A throw wins if its faces add up to the goal or better. The chance is rounded to a whole percent
+  that's less than a point out, and is 100% only if every throw wins and 0% only if none does.
+- Proved: each of those throws is equally likely, assuming that the browser's random numbers are. Any of
+  them can be played on an errand that's on offer, and the diary then records the same chance. The page
+  only plays a throw that came from such a roll of that week's dice, or from a save.
+- Checked by the compiler: a throw is hidden from the rest of the code until it's being saved. So Roll
+  can't pick the better or the worse of two.
+- Only tested: that Roll throws the picked dice on the picked errand, and that the throw is saved
+  whether it's good or bad. Tests try the lowest and the highest throw for all 25 errands with all seven
+  hands, and all 216 for one interview. Another counts the throws of 120 presses.
 
 **The planner warns when a deadline leaves too few turns to reach a refill.** The turn of the errand
 itself isn't a spare one. A full die needs six rolls, and is only let off when no turn is left to spare.
 - Proved: for each errand with a deadline that's still to come, open or not, a die is named just when
   rolling it on every spare turn wouldn't refill it. However the week goes on, a die that was named
   doesn't refill by the deadline.
-- Proved: a die that isn't named can refill in time, even if it starts out full. Rolling it on trifles
-  is allowed on each turn, and whatever it shows, it refills while the errand is still to come. That's
+- Proved: a die that isn't named can refill in time by being rolled on trifles, whatever it shows. That's
   about one die and one errand, and not about other deadlines on the way.
-- Only tested: that all the dice that aren't named can refill together without missing another
-  deadline, if they're thrown on that errand too. And that the page shows the warnings, with the right
-  numbers, and the tip.
+- Only tested: that all the dice that aren't named can refill together without missing another errand's
+  deadline, if they're thrown on that errand too. So are the numbers of turns and rolls in a warning.
 
 **A drained chance is exactly how often draining wins, from just the faces remaining.**
-- Proved: with no die worth draining, it's the share of the remaining faces' combinations that win.
-  Otherwise it's the average of the next turn's drained chance, over every way in which the dice
-  that are worth draining can land. Only one number satisfies both. Which dice those are is proved too.
+- Proved: which dice are worth draining. With none, the drained chance is the chance now with all three.
+  Otherwise it's the average of the next turn's drained chance, over every way in which those dice can land.
 - Proved: an open errand has a drained chance just when that beats its chance with all three dice,
   both rounded. It's ready just when it has none, and some throw of all three would win.
-- Only tested: that the page shows each errand its own, whichever dice are picked.
 
 **A hint is always a move that the rules allow, and a player who follows every hint misses no deadline.**
 - Proved: there's a hint just when a deadline is still to come. It has an errand that's on offer and at
   least one die, and any throw of those dice can be played. Playing it misses no deadline, and when
   there's no hint, no move does.
-- Only tested: which errand and dice it picks, also against the model through 300 weeks, and that the
-  page then picks them. So are its sentence, when that goes, and that it comes into view.
+- Only tested: that it follows the four steps under Hints, that the page then picks its errand and dice,
+  and what its sentence says.
 
 **Asking for a hint never rolls, saves or changes a chance, and reveals nothing about the next throw.**
-- Checked by the compiler: giving a hint can't reach the browser's storage, through which every change
-  to the week goes, or draw a random number. The next throw isn't drawn until Roll is pressed.
-- A hint does pick dice, so the chances that are shown follow the new hand, as they do after a click.
+A hint does pick dice, so the chances that are shown follow the new hand, as they do after a click.
+- Checked by the compiler: giving a hint can't touch the save or draw a random number. The next throw
+  isn't drawn until Roll is pressed.
 
 **Each errand with a deadline is tried or missed exactly once.**
 - Proved: every week has four big deals and five chores, all different, and no two are due on the
-  same turn. One is on offer from when it opens until it's tried or its deadline passes. A turn
-  misses just the errand that was due on it and still hadn't been tried. So once its deadline has
-  passed, each has been tried or missed exactly once, and the status that the timeline is given agrees.
+  same turn. Each is on offer from when it opens until it's tried or its deadline passes. By then it has
+  been tried or missed exactly once, and its status in the planner agrees.
 - Proved: a turn changes the cloud by its errand's stakes, stopping at 0, and then adds the cost of
   what it missed. A turn that's refused changes nothing. The goals are in the ranges of the table above.
-- Only tested: the stakes in that table, that the page shows all this, and that a week's number goes
-  on dealing the same errands.
+- Only tested: that the stakes are the ones in that table.
 
 **A save gives back the week that was saved.**
 - Proved: what's written has the week's number, all its moves and the smallest cloud. A save that
   loads has just the ones that were read from it.
-- Checked at run time, on each load: that the week is at least 1, the smallest cloud isn't negative,
-  and every move is allowed.
-- Only tested: turning those into text and back, that a good save does load, with no notice, and that
-  a reload doesn't take back a roll.
+- Checked on each load: that the week is at least 1, the smallest cloud isn't negative, and every move
+  is allowed.
+- Only tested: turning those into text and back, and that a good save loads with no notice. So is that a
+  reload doesn't take back a roll, unless the browser had no room to save it.
 
 **A rescued week has only the first moves of its save, each within the rules, and as many as it can.
 Nothing is dropped without telling the player.**
 - Proved: of the parts that were read, the week's number and the smallest cloud are kept just when
-  they're good. The diary has the first moves in order, and with a good number it only stops at one
-  that couldn't be read or breaks the rules. The rules above about dice and deadlines hold for it too.
-- Only tested: reading those parts from the text, the notice, and putting the text aside, also with
-  two tabs or no room to save. So is that a link asks before it saves over a damaged save.
+  they're good. If the number is good, the moves are kept in order, up to the first that couldn't be read
+  or breaks the rules. The rules above about dice and deadlines hold for a rescued week too.
+- Only tested: reading those parts from the text, telling the player, and putting the text aside. So is
+  that a link asks before it saves over a damaged save.
+- Not covered: damage that leaves a save within the rules. If the name of a die or of the smallest cloud
+  is misspelled, that face or that cloud can be dropped with no notice.
 
 **A diary is only torn out when the player has seen it and said yes.**
-- Proved: a roll, a restart, a link or a move to the next week changes nothing unless the saved week is
-  the one that it was chosen from. A roll that the rules allow is then accepted. Rolling and starting
-  again keep the week's number and the smallest cloud. Only a finished week leads to the next, which
-  keeps the smaller of the two clouds.
 - Proved: the page only starts a week again, or starts the next, after a yes in a dialog. A link's week
-  needs a yes too, unless no turn has been played. That rests on Stet's experimental model of a page.
-  Any other change keeps the week's number and every turn.
-- Checked by the compiler: only two one-line functions in save.stet can write to the browser's storage
-  or remove anything from it. One saves those changes, and the other saves a damaged save's rescue.
-- Only tested: that each control passes the week that the player saw, also with two tabs, and that a
-  yes is only used for what it was asked about. So are those two lines themselves, since a claim can't
-  see into Stet's storage slot. Read any edit to them with care.
+  needs a yes too, unless no turn has been played. A roll keeps the week's number and every earlier turn.
+- Proved: a roll, a restart, a link or a move to the next week changes nothing unless the saved week is
+  still the one that it was chosen from. Starting again keeps the week's number and the smallest cloud.
+  Only a finished week leads to the next, which keeps the smaller of the two clouds.
+- Checked by the compiler: only two one-line functions in save.stet can change the browser's storage.
+  One saves those changes, and the other saves a damaged save's rescue.
+- Only tested: that each control makes the right change, from the week that the player saw, and that a
+  yes is only used for what it was asked about. So are those two lines, so read any edit to them with care.
 
 **A postcard's link leads to the very week that the postcard names, for any number that a save can hold.**
-- Proved: a postcard's first line names its week, and it ends with the link for that number. Whatever
-  the page's address, that link is read back as the same number, and starting it gives that week.
-- Only tested: that the page hands over its own address, when it copies and when it opens, and that it
-  then follows the link or asks. So are the other ways to write a link, and which ones are broken.
+- Proved: a postcard's first line has its week's number, and its last has the link for that number.
+  Whatever the page's address, that link is read back as the same number, and the week that's started
+  for it has that number.
+- Only tested: that the same number deals everyone the same errands and deadlines, also after the game
+  is changed. So is that the page uses its own address, and follows a link or asks, and which links
+  are broken.
 
 **A link carries a week's number and nothing else. No address can set a roll, a cloud or the smallest
 cloud.**
 - Proved: a postcard's link is the address up to its query or fragment, and then just `?week=` and the
   number.
-- Proved: the only week that the page starts for a link is the one that was read from it. That rests on
-  Stet's experimental model of a page. The week has no turn played, full dice and a cloud of 100%, and
-  its throws come from fair rolls, as above.
+- Proved: for a link, the page only starts the week whose number it read there. That week has no turn
+  played, full dice and a cloud of 100%.
 - Proved: no roll, restart, link or next week loses the smallest cloud or makes it larger. If it changes,
   it's to the cloud that the player's own finished week ended with.
 - Only tested: that nothing else in an address changes the game, and that the query is then taken out.
 
-Which dice are sour or sweet is proved. So is what the ending's list is given: each errand's result,
-the chance that was taken, and the drained chance of the dice as they were on that turn. The rest of
-the ending, the number expected, the captions and the layout are only tested, as is that an errand
-can be seen when a key reaches it.
+Also proved are which dice are sour or sweet, and each errand's result, chance and drained chance in the
+ending's list. The rest of the ending, the number expected, the captions and the layout are only tested,
+as is that an errand can be seen when a key reaches it.
+
 One more test has two simple players try a hundred weeks. The one that drains its dice ends with a
 cloud of about 36% on average, and the one that rushes in with about 69%. A third follows every hint
 for a thousand weeks, and wins about 62% of the big deals.
