@@ -86,6 +86,40 @@ test "week 0 keeps only its smallest cloud, and text that can't be read keeps no
   expect saved_week(tab).number == 1 and saved_best_cloud(tab) == best_cloud
 }
 
+const won_dentist = `{"errand":"dentist","throw":{"cherry":1,"pear":2,"plum":6}}`
+
+test "a move with a misspelled die isn't kept, and the page says so" {
+  text = save_text(week: 1, moves: won_dentist.replace("plum", "plun"))
+  tab = open_text(text)
+  expect notices(tab) == ["Your save was damaged. This is week 1, and no turn was kept."]
+  expect tab.texts(css(".die .tag")) == ["Full", "Full", "Full"]
+  expect tab.texts(css(".meter")) == ["Cloud: 100%"]
+  roll(tab)
+  expect saved_week(tab).diary.map(entry => entry.errand) == [:toast]
+  expect saved_best_cloud(tab) == 12 and put_aside(tab) == text
+}
+
+test "a misspelled smallest cloud is forgotten, and the page says so" {
+  text = save_text(week: 1, moves: won_dentist).replace("best_cloud", "best_clout")
+  tab = open_text(text)
+  expect notices(tab) == ["Your save was damaged. This is week 1, and 1 turn was kept."]
+  expect tab.texts(css("[data-status='went well']")) == ["Dentist"]
+  expect tab.texts(css(".meter")) == ["Cloud: 94%"]
+  sulk(tab)
+  expect saved_week(tab).turn() == 2 and saved_best_cloud(tab) is none and put_aside(tab) == text
+}
+
+test "a move with a name too many isn't kept, though it's good without it" {
+  toast = `{"errand":"toast","throw":{"cherry":2},"note":"x"}`
+  text = save_text(week: 1, moves: "{won_dentist},{toast}")
+  tab = open_text(text)
+  expect notices(tab) == ["Your save was damaged. This is week 1, and 1 turn was kept."]
+  expect panels(tab) == 1 and tab.texts(css(".meter")) == ["Cloud: 94%"]
+
+  mended = open_text(text.replace(`,"note":"x"`, ""))
+  expect notices(mended) == [] and panels(mended) == 2
+}
+
 test "a dismissed notice leaves the keys working, and comes back if nothing has been saved" {
   tab = open_text(damaged)
   tab.click("Dismiss")
