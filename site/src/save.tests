@@ -1,5 +1,7 @@
+import json
 import test_tabs { BrowserTab, css, open_tab, wait }
-import ./helpers { idle }
+import ./errands { Errand }
+import ./helpers { idle, week_after }
 import ./page_helpers { faces_left, open_week, roll, saved_week }
 
 with test_tabs
@@ -118,6 +120,38 @@ test "a move with a name too many isn't kept, though it's good without it" {
 
   mended = open_text(text.replace(`,"note":"x"`, ""))
   expect notices(mended) == [] and panels(mended) == 2
+}
+
+// Each letter in a save is part of a name, and each brace that opens has room for one more.
+fn damaged_at(text: Str, at: Int) -> Text? {
+  match text[at] {
+    'a'..='z' => text[..at] + text[at..at + 1].upper_ascii() + text[at + 1..]
+    '{' => text[..at + 1] + `"note":null,` + text[at + 1..]
+    else => none
+  }
+}
+
+test "wherever a save has a name that the game doesn't know, the page says so and rescues the rest" {
+  set_time_limit(120s)
+  moves: List<(Errand, Int, Int, Int)> = [(:dentist, 1, 2, 6), (:toast, 2, 0, 5), (:chess, 0, 3, 0)]
+  text = json.encode(SavedGame(week: week_after(moves), best_cloud: 12))
+  tab = open_text(text)
+  expect notices(tab) == [] and panels(tab) == 3
+
+  for at in 0..text.size {
+    spoiled = damaged_at(text, at) else continue
+    before = text[..at]
+    is_past_moves = before.contains("]")
+
+    // Each move ends with two braces. A name that's added at the very start spoils no move.
+    turns = if at == 0 { 3 } else { before.split_text("}}").list().size - 1 }
+    tab.store(:local, storage_key, spoiled)
+    expect notices(tab).size == 1 and panels(tab) == turns
+    sulk(tab)
+    expect saved_week(tab).diary[..turns] == week_after(moves[..turns]).diary
+    expect saved_best_cloud(tab) == if is_past_moves { none } else { some(12) }
+    expect saved_week(tab).turn() == turns + 1 and put_aside(tab) == spoiled
+  }
 }
 
 test "a dismissed notice leaves the keys working, and comes back if nothing has been saved" {
