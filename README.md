@@ -99,18 +99,19 @@ The browser keeps the current week and your smallest final cloud, and a reload d
 roll. Finished diaries aren't kept: starting the next week replaces the diary, so the page asks first.
 Roll plays one fair throw, on any errand and with any dice, and never tears out a diary.
 
-A damaged save is rescued:
+A save is damaged if it can't be read, breaks the rules, or has a name anywhere that the game doesn't
+know. It's then rescued:
 - The week's number is kept if a good save could hold it. Otherwise it's week 1, with no moves.
-- The moves are kept in order, up to the first that can't be read or breaks the rules. If there's no
-  list of moves, none is kept.
+- The moves are kept in order, up to the first that can't be read or breaks the rules. A move with
+  an unknown name can't be read. If there's no list of moves, none is kept.
 - The smallest cloud is kept if it's a whole number, 0 or more, whatever became of the rest.
 - Text that can't be read at all, such as a save that's cut off, gives a new game.
 
 A notice at the top of the page then says that the save was damaged, which week this is, and how many
 turns were kept. It doesn't block play, and stays until it's dismissed or the game next saves. That
-save puts the damaged text aside, under `use-up-the-bad-luck.unread`. Until then a reload brings the
-notice back, even if it was dismissed. A save that's damaged while the page is open is rescued too,
-and nothing is saved over it until the notice has been shown.
+save puts the damaged text aside, under `use-up-the-bad-luck.unread`, or `.unread.2` and so on if that's
+taken. Until then a reload brings the notice back, even if it was dismissed. A save that's damaged while
+the page is open is rescued too, and nothing is saved over it until the notice has been shown.
 
 There are some limits:
 - Saves are in the browser's ordinary storage. So a browser that's killed can lose its last minute of
@@ -193,10 +194,10 @@ Nothing is dropped without telling the player.**
 - Proved: of the parts that were read, the week's number and the smallest cloud are kept just when
   they're good. If the number is good, the moves are kept in order, up to the first that couldn't be read
   or breaks the rules. The rules above about dice and deadlines hold for a rescued week too.
-- Only tested: reading those parts from the text, telling the player, and putting the text aside. So is
-  that a link asks before it saves over a damaged save.
-- Not covered: damage that leaves a save within the rules. If the name of a die or of the smallest cloud
-  is misspelled, that face or that cloud can be dropped with no notice.
+- Only tested: reading those parts from the text, telling the player, and putting the text aside. One test
+  misspells or adds a name at every place in a save. It's also only tested that a link asks before it saves
+  over a damaged save.
+- Not covered: damage that leaves a save that the game could have written, such as one face for another.
 
 **A diary is only torn out when the player has seen it and said yes.**
 - Proved: the page only starts a week again, or starts the next, after a yes in a dialog. A link's week

@@ -1,7 +1,7 @@
 // Keeps what's good in a save that won't load.
 import json
 import ./dice { Throw }
-import ./saved_game { Move, SavedGame }
+import ./saved_game { Move, SavedGame, read_move }
 import ./week { CloudSize, Week, WeekNumber }
 
 pub fn rescue(text: Str) -> SavedGame { read_remains(text).rebuild() }
@@ -16,7 +16,7 @@ fn read_remains(text: Str) -> Remains {
   moves = save.at("moves").as_list() else json.no_items
   Remains {
     week: whole_number(save.at("week")),
-    moves: moves.map(move => json.try_decode<Move>(move.json())),
+    moves: moves.map(read_move),
     best_cloud: whole_number(save.at("best_cloud")),
   }
 }

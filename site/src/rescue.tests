@@ -1,6 +1,7 @@
 import ./dice { Color }
 import ./errands { Errand }
 import ./helpers { idle }
+import ./saved_game { read_save }
 
 // The week's number, its turns and the smallest cloud. FERN and TEA are week 7's first two trifles.
 fn kept(text: Str) -> (Int, Int, Int?) {
@@ -28,6 +29,8 @@ test kept {
   `{"week":7,"moves":FERN,"best_cloud":12}` => (7, 0, 12)
   `{"week":7,"moves":[TEA,FERN]}`           => (7, 0, none)
   `{"week":7,"moves":[FERN,null,TEA]}`      => (7, 1, none)
+  `{"week":7,"moves":[FERN,TEA],"best_clout":12}` => (7, 2, none)
+  `{"week":7,"moves":[{"errand":"fern","throw":{"pear":2.0}}]}` => (7, 1, none)
   `{"week":7,"best_cloud":12,"moves":[FERN,TEA` => (1, 0, none)
   `[7]`                                     => (1, 0, none)
   `null`                                    => (1, 0, none)
@@ -75,5 +78,5 @@ test "a move after Sunday evening goes, and the finished week stays" {
   var week = Week(7)
   idle(edit week, 28)
   text = json.encode(SavedGame(week: week)).replace("]", `,{"errand":"fern","throw":{"pear":2}}]`)
-  expect json.try_decode<SavedGame>(text) is none and rescue(text).week == week
+  expect read_save(text) is none and rescue(text).week == week
 }

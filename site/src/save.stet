@@ -1,9 +1,8 @@
 // The game in the browser's storage. Every change to it goes through `apply`.
-import json
 import storage
 import ./game
 import ./rescue { rescue }
-import ./saved_game { Change, SavedGame }
+import ./saved_game { Change, SavedGame, read_save }
 import ./week { Week }
 
 const storage_key = "use-up-the-bad-luck"
@@ -11,7 +10,9 @@ const new_game = SavedGame()
 
 // The slot refuses damaged text, and puts it aside when it next saves. It doesn't say when such
 // text arrives, so that's watched for separately.
-live store = storage.slot(storage_key, new_game, on.outside_change: game.forget_choice())
+live store =
+  storage.slot(storage_key, new_game, from_text: read_save, on.outside_change: game.forget_choice())
+
 live other_tabs = storage.watch(storage_key, on.outside_change: _ = look_for_new_damage())
 
 var damaged_text: Text? = read_damaged_text()
@@ -63,7 +64,7 @@ fn store_rescue() {
 
 fn read_damaged_text() -> Text? {
   text = try Storage.get(:local, storage_key)
-  if json.try_decode<SavedGame>(text) is none { text } else { none }
+  if read_save(text) is none { text } else { none }
 }
 
 // Brings `damaged_text` up to date. Returns true if there's damage that the page hasn't shown yet.

@@ -151,6 +151,9 @@ test "wherever a save has a name that the game doesn't know, the page says so an
     expect saved_week(tab).diary[..turns] == week_after(moves[..turns]).diary
     expect saved_best_cloud(tab) == if is_past_moves { none } else { some(12) }
     expect saved_week(tab).turn() == turns + 1 and put_aside(tab) == spoiled
+
+    // Otherwise the next text would be put aside under another key, so as not to replace this one.
+    tab.store(:local, "{storage_key}.unread", none)
   }
 }
 

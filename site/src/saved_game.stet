@@ -123,6 +123,21 @@ pub Move is Json
 data Record { week: Int, moves: List<Move>, best_cloud: Int? = none }
 pub Record is Json
 
+// `try_decode` skips a name that it doesn't know, which would lose a misspelled face or cloud. So
+// these two check the names first. `decode_strict` would add 15 KB to the download, and refuse 7.0.
+pub fn read_save(text: Str) -> SavedGame? {
+  save = json.parse(text) catch _ { return none }
+  save.deny_unknown_names(["week", "moves", "best_cloud"]) catch _ { return none }
+  for move in try save.at("moves").as_list() { _ = try read_move(move) }
+  json.try_decode<SavedGame>(text)
+}
+
+pub fn read_move(move: json.Node) -> Move? {
+  move.deny_unknown_names(["errand", "throw"]) catch _ { return none }
+  move.at("throw").deny_unknown_names(["cherry", "pear", "plum"]) catch _ { return none }
+  json.try_decode<Move>(move.json())
+}
+
 // A week is saved as its moves. Loading plays them again, so it rejects any that break the rules.
 pub SavedGame is StandIn {
   fn stand_in(self) -> Record {

@@ -5,7 +5,7 @@ import ./page_helpers { faces_left, open_week, roll, storage_key }
 
 test "a week reads back as it was saved" {
   saved = SavedGame(week: tuesday_morning())
-  expect json.try_decode<SavedGame>(json.encode(saved)) == saved
+  expect read_save(json.encode(saved)) == saved
 }
 
 test "any week reads back as it was saved, however far it has got" (
@@ -18,7 +18,7 @@ test "any week reads back as it was saved, however far it has got" (
     errands = Errand.all.filter(errand => saved.week.offers(errand))
     throws = saved.week.dice.throws(Color.all[choice % 3..])
     saved.week.play(errands[choice % errands.size], throws[choice % throws.size])
-    expect json.try_decode<SavedGame>(json.encode(saved)) == saved
+    expect read_save(json.encode(saved)) == saved
   }
 }
 
@@ -27,7 +27,7 @@ test "a save from the first version of the game still loads" {
   text = `{"week":7,"moves":[{"errand":"interview","throw":{"cherry":6,"pear":5,"plum":4}},`
     + `{"errand":"fern","throw":{"pear":1}},{"errand":"sofa","throw":{"cherry":1,"plum":2}}],`
     + `"best_cloud":0}`
-  saved = json.decode<SavedGame>(text)
+  saved = read_save(text) else panic("it doesn't load")
   expect saved.week.number == 7 and saved.best_cloud == 0
   expect saved.week.diary.map(entry => entry.cloud) == [82, 83, 81]
   expect json.encode(saved) == text
@@ -35,11 +35,11 @@ test "a save from the first version of the game still loads" {
 
 test "a save in which a face repeats isn't loaded" {
   text = `{"week":1,"moves":[{"errand":"toast","throw":{"pear":6}},{"errand":"chess","throw":{"pear":5}}]}`
-  expect json.try_decode<SavedGame>(text) is not none
-  expect json.try_decode<SavedGame>(text.replace("5", "6")) is none
+  expect read_save(text) is not none
+  expect read_save(text.replace("5", "6")) is none
 }
 
-fn loads(text: Str) -> Bool { json.try_decode<SavedGame>(text) is not none }
+fn loads(text: Str) -> Bool { read_save(text) is not none }
 
 test loads {
   `{"week":1,"moves":[]}`                                       => true
@@ -53,6 +53,9 @@ test loads {
   `{"week":1,"moves":[{"errand":"toast","throw":{}}]}`          => false
   `{"week":1,"moves":[{"errand":"speech","throw":{"pear":6}}]}` => false
   `{"week":1,"moves":[{"errand":"nap","throw":{"pear":6}}]}`    => false
+  `{"week":2.0,"moves":[],"best_cloud":null}`                   => true
+  `{"week":2,"moves":[],"best_clout":null}`                     => false
+  `{"week":2,"moves":[],"moves":[]}`                            => false
 }
 
 test "a reload in mid-air doesn't take back a roll" with test_tabs {
