@@ -51,8 +51,9 @@ async function openPhone(sendToBrowser, host) {
   const { targetId } = await sendToBrowser("Target.createTarget", { url: "about:blank" });
   const { sessionId } = await sendToBrowser("Target.attachToTarget", { targetId, flatten: true });
   const send = (method, params) => sendToBrowser(method, params, sessionId);
-  const screen = { width: 390, height: 800, deviceScaleFactor: 1, mobile: true };
-  await send("Emulation.setDeviceMetricsOverride", screen);
+  const resize = (width, height) =>
+    send("Emulation.setDeviceMetricsOverride", { width, height, deviceScaleFactor: 1, mobile: true });
+  await resize(390, 800);
   await send("Emulation.setTouchEmulationEnabled", { enabled: true });
 
   async function evaluate(expression) {
@@ -92,6 +93,7 @@ async function openPhone(sendToBrowser, host) {
     host,
     evaluate,
     expect,
+    resize,
     tap,
     visit: (url) => load("Page.navigate", { url }),
     reload: () => load("Page.reload"),
