@@ -9,6 +9,7 @@ been tried in Chromium.
 
     stet run --watch    # serves it at http://127.0.0.1:8080 (needs Node 22.15 or later)
     stet test           # runs the tests, a few of which need Chromium
+    stet test --scripts # also runs site/test, which tries the built site in Chromium
     stet prove          # proves the claims
     stet release        # writes the site to site/dist
 
@@ -112,6 +113,11 @@ turns were kept. It doesn't block play, and stays until it's dismissed or the ga
 save puts the damaged text aside, under `use-up-the-bad-luck.unread`, or `.unread.2` and so on if that's
 taken. Until then a reload brings the notice back, even if it was dismissed. A save that's damaged while
 the page is open is rescued too, and nothing is saved over it until the notice has been shown.
+
+If the storage is full or blocked, play goes on, and a notice at the top says that the game couldn't be
+saved. That stays until it's dismissed or a save works. On a phone it takes the place of the line under
+the title. If a diary isn't torn out after a yes, because another tab has moved the week on, a notice
+says so until it's dismissed, the dice are rolled or a week is started.
 
 There are some limits:
 - Saves are in the browser's ordinary storage. So a browser that's killed can lose its last minute of
@@ -228,6 +234,10 @@ cloud.**
   it's to the cloud that the player's own finished week ended with.
 - Only tested: that nothing else in an address changes the game, and that the query is then taken out.
 
+**No notice covers Hint or Roll.** Notices stay at the top of the window, and the two buttons pass over
+them as they scroll by.
+- Only tested: each thing that the page can say, in seven windows, all the way down the page.
+
 Also proved are which dice are sour or sweet, and each errand's result, chance and drained chance in the
 ending's list. The rest of the ending, the number expected, the captions and the layout are only tested,
 as is that an errand can be seen when a key reaches it.
@@ -255,6 +265,6 @@ two weeks and a save for that reason. model.tests has the plain model, which mus
 The page uses Stet's look, icons, dialog, toasts, tooltips and shortcuts. It keeps to light colors, like
 a printed comic. The ending's list is a plain table, since extra/data_table adds 29 KB to the download
 and opts out of a check on outside text, which package.stet forbids. The page leaves out extra/sortable,
-since errands are picked one at a time as the dice change and there's no list to reorder. The notices
-about a damaged save or a broken link, and a hint's sentence, aren't toasts, since those would cover Roll
-on a phone, and can't be taken down when the game saves or the pick changes.
+since errands are picked one at a time as the dice change and there's no list to reorder. Only the ending has
+toasts. The notices and a hint's sentence aren't toasts, since those would cover Roll on a phone, and
+can't be taken down when the game saves or the pick changes.

@@ -25,7 +25,7 @@ main {
   .throwing {
     position: sticky;
     bottom: 0;
-    z-index: 2;
+    z-index: 3;
     grid-column: 1 / -1;
     gap: 0.5rem;
     margin-inline: -0.75rem;
@@ -42,5 +42,5 @@ main {
 }
 
 @media (height < 34rem) {
-  .throwing { position: static }
+  .throwing { position: static; z-index: auto }
 }

@@ -1,6 +1,5 @@
 import widgets/dialog
 import widgets/shortcuts
-import widgets/toasts
 import widgets/tooltips
 import ./commands
 import ./cup { Cup }
@@ -78,7 +77,6 @@ view Page() {
     </div>
     <Diary week={game.week}/>
     <dialog.ConfirmDialog/>
-    <toasts.ToastList/>
     <tooltips.Tooltips/>
   </main>
 }

@@ -66,6 +66,9 @@ pub view Ending(week: Week) {
     </div>
     <Fates week={week}/>
   </section>
+
+  // A toast would cover Hint and Roll, so there's only a place for one while they're gone.
+  <toasts.ToastList/>
 }
 
 fn in_tenths(tenths: Int) -> Text { "{tenths / 10}.{tenths % 10}" }

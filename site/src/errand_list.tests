@@ -74,12 +74,15 @@ test "on a phone, a first visit shows a whole errand, the dice, Hint and Roll wi
   tab = open_blank_tab()
   if each(true, false) { tab.add_touch_screen() }
   tab.resize(390, 800)
-  (address, number) = each(
-    ("/", 1),
-    ("/?week=seven", 1),
-    ("/?week=7", 7),
-    ("/?week={Int.max_value()}", Int.max_value()),
+  (address, number, has_room) = each(
+    ("/", 1, true),
+    ("/?week=seven", 1, true),
+    ("/?week=7", 7, true),
+    ("/?week={Int.max_value()}", Int.max_value(), true),
+    ("/?week=8", 8, false),
+    ("/?week={Int.max_value()}", Int.max_value(), false),
   )
+  tab.set_storage_full(not has_room)
   tab.visit(address)
   expect tab.texts(css(".this-turn")) == ["Week {number}, Monday morning"]
   expect tab.bounding_box(css("h1")).y >= 0.0 and not tab.overflows_horizontally(css("html"))

@@ -1,5 +1,4 @@
 // The week that's being played, and what the player has picked for this turn.
-import widgets/toasts
 import ./cup { Cup }
 import ./dice { Color, Throw }
 import ./errands { Errand }
@@ -31,6 +30,11 @@ pub live errand: Errand? = if @choice is none and @week.turn() == 0 {
 
 // What the last hint said, until the pick or the turn changes.
 pub var hint_sentence: Text? = none
+
+// Whether the page says that a diary wasn't torn out, because another tab had moved the week on.
+pub var shows_outdated_notice = false
+
+pub fn dismiss_outdated_notice() { @shows_outdated_notice = false }
 
 pub live can_roll = @errand is not none and not @hand.is_empty() and @tumble is none
 
@@ -76,6 +80,7 @@ pub action roll() {
   chosen = @errand else return
   if @hand.is_empty() { return }
   @hint_sentence = none
+  dismiss_outdated_notice()
   invitation.dismiss_notice()
   before = copy @week
   cup = Cup(before.dice, @hand)
@@ -116,12 +121,11 @@ pub fn start_linked_week(seen: Week, number: WeekNumber) -> Bool {
   is_started
 }
 
-fn say_outdated() {
-  toasts.show("Another tab has moved the week on, so its diary has been kept.")
-}
+fn say_outdated() { @shows_outdated_notice = true }
 
 fn begin_week() {
   @hand = Color.all
   forget_choice()
+  dismiss_outdated_notice()
   Window.focus("roll")
 }

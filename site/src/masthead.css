@@ -18,6 +18,9 @@ header p { flex: 1; max-width: 31rem; font: italic 1.02rem / 1.25 var(--font-sto
   header { justify-content: center; row-gap: 0; text-align: center }
   h1 { width: 16rem }
   header p { order: 0; font-size: 0.82rem; line-height: 1.2 }
+
+  /* This makes room for the two lines that say that a save failed. */
+  :global(main:has(.from-stet)) header p { display: none }
   .tools { margin: 0 0 -0.6rem }
   .tools button { height: 1.9rem; min-height: 0 }
 }

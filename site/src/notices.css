@@ -1,5 +1,8 @@
 /* They're sticky, since a browser may reopen the page partway down. */
-#top-notices { position: sticky; top: 0.25rem; z-index: 3; display: grid; gap: 0.25rem }
+#top-notices { position: sticky; top: 0.25rem; z-index: 2; display: grid; gap: 0.25rem }
+
+/* It can't be hidden, or Stet would pass it over. This way it takes no row of the page's grid. */
+#top-notices:not(:has(.notice)) { position: absolute }
 
 .notice {
   display: flex;
@@ -14,12 +17,14 @@
 p { flex: 1; font-size: 0.9rem; line-height: 1.25; overflow-wrap: anywhere }
 button { color: var(--ink); font-weight: 700 }
 
-/* A broken link may be a first visit, which has to leave room for a whole errand. */
+/* A broken link or a failed save may greet a first visit, which has to leave room for a whole errand. */
 @media (width < 42rem) {
-  #link-notice { margin-bottom: -0.5rem; padding-block: 0 }
-  #link-notice button { height: 1.5rem; min-height: 0 }
+  #top-notices:has(#link-notice, .from-stet) { margin-bottom: -0.5rem }
+  #link-notice, .from-stet { padding-block: 0 }
+  :is(#link-notice, .from-stet) button { height: 1.5rem; min-height: 0 }
+  .from-stet p { line-height: 1.1 }
 }
 
 /* Whatever is scrolled into view stops clear of them. */
-:global(html:has(#top-notices)) { scroll-padding-top: 5rem }
-:global(html:has(#damage-notice + #link-notice)) { scroll-padding-top: 8.5rem }
+:global(html:has(.notice)) { scroll-padding-top: 5rem }
+:global(html:has(#top-notices > :nth-child(2 of :not([hidden])))) { scroll-padding-top: 8.5rem }

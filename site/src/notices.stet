@@ -1,31 +1,47 @@
-// What the top of the page says about a damaged save or a broken link.
+// Whatever the page has to tell the player. It's at the top, since Hint and Roll are at the foot.
 import icons { Icon }
+import notices
+import ./game
 import ./invitation
 import ./save
 
 pub view Notices() {
-  if save.shows_notice or invitation.shows_notice {
-    <div id="top-notices">
-      if save.shows_notice {
-        week = save.current.week
-        <Notice id="damage-notice" on.dismiss={save.dismiss_notice()}>
+  <div id="top-notices">
+    if save.shows_notice {
+      week = save.current.week
+      <Notice id="damage-notice" on.dismiss={save.dismiss_notice()}>
+        <p role="alert">
           <b>"Your save was damaged. "</b>
           "This is week {week.number}, and {turns_kept(week.turn())}."
-        </Notice>
-      }
-      if invitation.shows_notice {
-        <Notice id="link-notice" on.dismiss={invitation.dismiss_notice()}>
-          <b>"That link is broken."</b>
-        </Notice>
-      }
-    </div>
-  }
+        </p>
+      </Notice>
+    }
+    if invitation.shows_notice {
+      <Notice id="link-notice" on.dismiss={invitation.dismiss_notice()}>
+        <p role="alert"><b>"That link is broken."</b></p>
+      </Notice>
+    }
+    if game.shows_outdated_notice {
+      <Notice id="outdated-notice" on.dismiss={game.dismiss_outdated_notice()}>
+        <p role="alert">"Another tab has moved the week on, so its diary has been kept."</p>
+      </Notice>
+    }
+
+    // Stet's own, such as that a save failed, would otherwise go at the foot of the window.
+    <notices.Notices show={StetNotice}/>
+    <notices.Notices status show={StetNotice}/>
+  </div>
+}
+
+// Stet wraps this in an alert.
+view StetNotice(notice: notices.Notice) {
+  <Notice class="from-stet" on.dismiss={notice.choose(:dismiss)}><p>{notice.text}</p></Notice>
 }
 
 view Notice(children: view(), on.dismiss, ...div) {
   <div class="notice" ...>
     <Icon name={icons.triangle_alert}/>
-    <p role="alert">children()</p>
+    children()
     <button class="ghost" on.click={on.dismiss()}>"Dismiss"</button>
   </div>
 }

@@ -1,4 +1,6 @@
-import test_tabs { BrowserTab, css, open_blank_tab, role, wait }
+import test_tabs { BrowserTab, css, open_blank_tab, open_tab, role, wait }
+import ./helpers { week_at }
+import ./page_helpers { open_week, roll, save_week }
 
 with test_tabs
 
@@ -22,4 +24,51 @@ test "a phone with no room says that it couldn't save, clear of the dice, Hint a
   expect tab.texts(css(".this-turn")) == ["Week 7, Monday lunchtime"]
   tab.tap("Hint")
   expect tab.count(css("#hint-sentence.given")) == 1 and tab.has_text(role(:alert), unsaved)
+}
+
+test "the notice that a save failed goes when it's dismissed, or once a save works" {
+  tab = open_tab("/")
+  tab.set_storage_full(true)
+  roll(tab)
+  expect tab.texts(css("#top-notices p")) == [unsaved]
+  if each(true, false) {
+    tab.click("Dismiss")
+  } else {
+    tab.set_storage_full(false)
+    tab.click("Hint")
+    roll(tab)
+  }
+
+  expect tab.count(role(:alert)) == 0
+}
+
+test "the notice about another tab stays until it's dismissed, or play goes on" {
+  tab = open_week(week_at(1, 1))
+  tab.click("Start again")
+  save_week(tab, week_at(1, 2))
+  tab.click("Tear it out")
+  wait(10m)
+  expect tab.texts(role(:alert))
+    == ["Another tab has moved the week on, so its diary has been kept."]
+  for control in each<List<Text>>(
+    ["Dismiss"],
+    ["Hint", css("#roll")],
+    ["Start again", "Tear it out"],
+  ) {
+    tab.click(control)
+  }
+
+  expect tab.count(role(:alert)) == 0
+}
+
+test "what's said about a postcard goes with its week, and doesn't come back at the next ending" {
+  tab = open_week(week_at(1, 28))
+  tab.click("Copy my week")
+  expect tab.has_text(css(".toast"), "Copied. Go and tell someone.")
+  tab.click("Start week 2")
+  tab.click("Tear it out")
+  expect tab.count(css(".toast")) == 0
+  wait(1m)
+  save_week(tab, week_at(2, 28))
+  expect tab.count(css(".toast")) == 0
 }
