@@ -1,6 +1,6 @@
 // Hints, as the page gives them.
 import json
-import test_tabs { BrowserTab, css, open_tab, wait }
+import test_tabs { BrowserTab, css, open_blank_tab, open_tab, wait }
 import ./helpers {
   drained_dice, fives_and_sixes, hopeless_interview, idle, sour_dice, sure_interview, uneven_dice,
   week_after,
@@ -161,4 +161,27 @@ test "in any window, wherever it's scrolled to, the sentence comes into view" {
     box = tab.bounding_box(css("#hint-sentence"))
     expect box.height > 10.0 and box.y > -1.0 and box.y + box.height < F64(height + 1)
   }
+}
+
+fn shows_sentence_and_buttons(tab: BrowserTab, window_height: Int) -> Bool {
+  ["#hint-sentence", "#hint", "#roll"].all(target => {
+    box = tab.bounding_box(css(target))
+    box.height > 10.0 and box.y >= 0.0 and box.y + box.height <= F64(window_height)
+  })
+}
+
+test "on a phone that's held sideways, Hint leaves its sentence, Hint and Roll in sight" {
+  set_time_limit(120s)
+  (width, height, is_touch) =
+    each((844, 390, true), (667, 375, true), (800, 360, true), (932, 430, true), (640, 400, false))
+  tab = open_blank_tab()
+  if is_touch { tab.add_touch_screen() }
+  tab.resize(width, height)
+  tab.visit("/")
+  button = tab.bounding_box(css("#roll"))
+  tab.scroll_by(css("html"), 0.0, button.y + (button.height - F64(height)) / 2.0)
+  if is_touch { tab.tap("Hint") } else { tab.click("Hint") }
+  expect shows_sentence_and_buttons(tab, height)
+  if is_touch { tab.tap(css("#roll")) } else { tab.click(css("#roll")) }
+  expect saved_week(tab).diary.map(entry => entry.errand) == [:dentist]
 }
