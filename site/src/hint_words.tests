@@ -148,26 +148,40 @@ test "a hint does nothing while the dice tumble" {
   expect sentence(tab) == "" and picks(tab) == ["Cherry", "Plum"] and tab.is_enabled("Hint")
 }
 
-test "in any window, wherever it's scrolled to, the sentence comes into view" {
-  set_time_limit(120s)
-  (width, height) = each((390, 800), (360, 640), (844, 390), (1024, 768), (1280, 500))
-  var week = week_after([(:dentist, 1, 2, 6), (:interview, 2, 1, 5)])
-  idle(edit week, 12)
-  tab = open_week(week)
-  tab.resize(width, height)
-  for distance in [-9000.0, 9000.0] {
-    tab.scroll_by(css("html"), 0.0, distance)
-    tab.press("h")
-    box = tab.bounding_box(css("#hint-sentence"))
-    expect box.height > 10.0 and box.y > -1.0 and box.y + box.height < F64(height + 1)
-  }
-}
-
+// Each has to be wholly in the window, and below any notices.
 fn shows_sentence_and_buttons(tab: BrowserTab, window_height: Int) -> Bool {
+  notices = if tab.count(css(".notice")) > 0 { tab.bounding_boxes(css(".notice")) } else { [] }
+  top = notices.map(notice => notice.y + notice.height).last() else 0.0
   ["#hint-sentence", "#hint", "#roll"].all(target => {
     box = tab.bounding_box(css(target))
-    box.height > 10.0 and box.y >= 0.0 and box.y + box.height <= F64(window_height)
+    box.height > 10.0 and box.y >= top and box.y + box.height <= F64(window_height)
   })
+}
+
+// The windows are on both sides of each size at which the layout changes.
+test "in any window, wherever it's scrolled to, the sentence comes into view with Hint and Roll" {
+  set_time_limit(120s)
+  var week = week_after([(:dentist, 1, 2, 6), (:interview, 2, 1, 5)])
+  (turns, has_notices) = each((12, false), (25, false), (12, true))
+  idle(edit week, turns)
+  tab = open_week(week)
+  if has_notices {
+    tab.store(:local, storage_key, json.encode(SavedGame(week: week)).replace("]", ",null]"))
+    tab.visit("/?week=seven")
+    expect tab.count(css(".notice")) == 2
+  }
+
+  for (width, height) in [
+    (390, 800), (360, 640), (568, 320), (640, 543), (844, 390), (700, 544), (1024, 768),
+    (1055, 400), (1056, 400), (1280, 500),
+  ] {
+    tab.resize(width, height)
+    for distance in [-9000.0, 9000.0] {
+      tab.scroll_by(css("html"), 0.0, distance)
+      tab.press("h")
+      expect shows_sentence_and_buttons(tab, height)
+    }
+  }
 }
 
 test "on a phone that's held sideways, Hint leaves its sentence, Hint and Roll in sight" {
