@@ -61,8 +61,8 @@ the first of these that applies:
    sulk, whichever does better on average by its stakes and exact chance. A tie goes to the trifle.
 
 With no deadline left, Hint says so and changes no pick. It does nothing while the dice tumble, or
-once the week is over. Its sentence is brought into view, and goes when the pick or the turn changes,
-also from another tab.
+once the week is over. Its sentence is brought into view together with Hint and Roll, and goes when the
+pick or the turn changes, also from another tab.
 
 ### The diary and the ending
 
@@ -234,9 +234,10 @@ cloud.**
   it's to the cloud that the player's own finished week ended with.
 - Only tested: that nothing else in an address changes the game, and that the query is then taken out.
 
-**No notice covers Hint or Roll.** Notices stay at the top of the window, and the two buttons pass over
-them as they scroll by.
-- Only tested: each thing that the page can say, in seven windows, all the way down the page.
+**No notice covers Hint or Roll, and asking for a hint never sends Roll off the screen.** Notices stay at
+the top of the window, and the two buttons pass over them as they scroll by.
+- Only tested: each thing that the page can say, in seven windows, all the way down the page. So is a
+  hint from the top and from the foot of the page, in ten windows, the shortest of them 320 pixels high.
 
 Also proved are which dice are sour or sweet, and each errand's result, chance and drained chance in the
 ending's list. The rest of the ending, the number expected, the captions and the layout are only tested,

@@ -70,7 +70,10 @@ pub fn give_hint() {
   }
 
   @hint_sentence = explain(@week, given)
+
+  // If there isn't room for the errand too, the later of these win. Hint is beside Roll.
   Window.scroll_into_view("hint-sentence")
+  Window.scroll_into_view("roll")
 }
 
 // The roll is saved before it's shown, so a reload in mid-air can't take it back.

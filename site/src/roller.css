@@ -6,6 +6,7 @@
 
 #roll {
   justify-content: center;
+  scroll-margin-block: 0.5rem;
   padding: 0.65rem;
   background: var(--raincoat);
   box-shadow: 4px 4px 0 var(--ink);
