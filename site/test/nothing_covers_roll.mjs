@@ -40,12 +40,6 @@ await withPhone({}, async (phone) => {
   const store = (text) => phone.evaluate(`localStorage["use-up-the-bad-luck"] = \`${text}\``);
   const visit = (query) => phone.visit(`http://${phone.host}/${query}`);
 
-  async function press(label) {
-    const button = `[...document.querySelectorAll("button")].find((it) => it.innerText == "${label}")`;
-    await phone.expect(`${button} != null`, true);
-    await phone.evaluate(`${button}.click()`);
-  }
-
   // What the page can say, and how to make it say that. With a long diary, Roll can scroll to the top.
   const messages = {
     "Your save was damaged.": () => store(saveOf(20).replace("]", ",null]")).then(() => visit("")),
@@ -60,7 +54,7 @@ await withPhone({}, async (phone) => {
       await store(saveOf(1));
       await visit("?week=7");
       await store(saveOf(2));
-      await press("Tear it out");
+      await phone.press("Tear it out");
     },
     "Something went wrong.": async () => {
       await phone.evaluate("crypto.getRandomValues = null");
@@ -90,10 +84,10 @@ await withPhone({}, async (phone) => {
   // What's said about a postcard could outlast the ending.
   await store(saveOf(28));
   await visit("");
-  await press("Copy my week");
+  await phone.press("Copy my week");
   await phone.expect(`document.querySelector(".toast") != null`, true);
-  await press("Start week 2");
-  await press("Tear it out");
+  await phone.press("Start week 2");
+  await phone.press("Tear it out");
   await lookForCovers();
 });
 

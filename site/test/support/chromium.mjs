@@ -89,10 +89,18 @@ async function openPhone(sendToBrowser, host) {
     await send("Input.dispatchTouchEvent", { type: "touchEnd", touchPoints: [] });
   }
 
+  // Clicks the button that has this label, once there is one.
+  async function press(label) {
+    const button = `[...document.querySelectorAll("button")].find((it) => it.innerText == "${label}")`;
+    await expect(`${button} != null`, true);
+    await evaluate(`${button}.click()`);
+  }
+
   return {
     host,
     evaluate,
     expect,
+    press,
     resize,
     tap,
     visit: (url) => load("Page.navigate", { url }),
