@@ -34,3 +34,31 @@ await withPhone({}, async (phone) => {
   await phone.expectTexts(".this-turn", ["Week 1, Monday morning"]);
   await phone.expectTexts("[role=alert]", ["That link is broken."]);
 });
+
+// Whatever else an address has, and whatever becomes of its link, just the query is taken out.
+await withPhone({}, async (phone) => {
+  const oneTurn = `{"week":1,"moves":[{"errand":"toast","throw":{"pear":6}}]}`;
+  const outcomes = [
+    { query: "?week=7", turn: "Week 7, Monday morning" },
+    { query: "?week=7", save: oneTurn, answer: "Tear it out", turn: "Week 7, Monday morning" },
+    { query: "?week=7", save: oneTurn, answer: "Keep my week", turn: "Week 1, Monday lunchtime" },
+    { query: "?week=0", save: oneTurn, alert: "That link is broken.", turn: "Week 1, Monday lunchtime" },
+  ];
+
+  await phone.visit(`http://${phone.host}/`);
+  for (const user of ["", "guest@", "guest:rain@", "a%40b:%3F%23%2F@"]) {
+    for (const [path, fragment] of [["/", ""], ["/index.html", "#diary"], ["//", "#a?week=3"]]) {
+      for (const { query, save, answer, alert, turn } of outcomes) {
+        const page = `http://${user}${phone.host}${path}`;
+        await phone.evaluate(save ? `localStorage["use-up-the-bad-luck"] = '${save}'` : "localStorage.clear()");
+        await phone.visit(page + query + fragment);
+        if (answer) await phone.press(answer);
+        await phone.expect("document.URL", page + fragment);
+        await phone.expectTexts("dialog, [role=alert]", alert ? [alert] : []);
+        await phone.reload();
+        await phone.expectTexts(".this-turn", [turn]);
+        await phone.expectTexts("dialog, [role=alert]", []);
+      }
+    }
+  }
+});
