@@ -77,9 +77,9 @@ were taken on big deals, to one decimal, with halves rounded up.
 ## Links
 
 "Copy my week" ends its postcard with "Play this week: " and a link: the page's own address with
-`?week=7`, and no other query or fragment. Whoever follows it plays that week from Monday morning, with
-full dice, a cloud of 100% and their own rolls. It's an ordinary week, which is saved, counts toward
-the smallest cloud and leads to week 8.
+`?week=7`, and no other query, fragment, user name or password. Whoever follows it plays that week from
+Monday morning, with full dice, a cloud of 100% and their own rolls. It's an ordinary week, which is
+saved, counts toward the smallest cloud and leads to week 8.
 
 - With no save, or no turn played in the saved week, the link's week starts at once.
 - Otherwise it would tear out a diary, so the page asks first, even if that's a diary of the same week.
@@ -91,8 +91,8 @@ the smallest cloud and leads to week 8.
   after an address's escapes, so `%37` is 7. The first `week` counts, and other parameters are ignored.
 - If `week` is anything else, the page opens as it would without it, and a notice at the top says that
   the link is broken. It doesn't block play, and stays until it's dismissed or the dice are rolled.
-- Once a link has been followed, declined or found broken, its query is taken out of the address. So a
-  reload goes on with the saved week, and doesn't ask again.
+- Once a link has been followed, declined or found broken, its query is taken out of the address. The
+  rest stays, including any user name and password.
 
 ## Saves
 
@@ -232,7 +232,12 @@ cloud.**
   played, full dice and a cloud of 100%.
 - Proved: no roll, restart, link or next week loses the smallest cloud or makes it larger. If it changes,
   it's to the cloud that the player's own finished week ended with.
-- Only tested: that nothing else in an address changes the game, and that the query is then taken out.
+- Only tested: that nothing else in an address changes the game, and that a postcard's link has no user
+  name or password.
+
+**Once a link has been followed, declined or found broken, a reload goes on with the saved week and
+doesn't ask again.**
+- Only tested: each of those, at twelve addresses with odd paths, fragments, user names and passwords.
 
 **No notice covers Hint or Roll, and asking for a hint never sends Roll off the screen.** Notices stay at
 the top of the window, and the two buttons pass over them as they scroll by.

@@ -18,9 +18,10 @@ pub fn follow_link() {
     :week(number) => await offer_week(number)
   }
 
-  // Otherwise a reload would follow the link again.
+  // Otherwise a reload would follow the link again. A relative address keeps any user name and
+  // password, which the browser insists on. The dot stops a path such as "//" from naming a host.
   location = window.location
-  window.history.replace_state(none, "", location.origin + location.pathname + location.hash)
+  window.history.replace_state(none, "", "/." + location.pathname + location.hash)
 }
 
 fn offer_week(number: WeekNumber) {
