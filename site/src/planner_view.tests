@@ -1,8 +1,8 @@
-import test_tabs { BrowserTab, css, open_tab }
+import test_tabs { BrowserTab, css, open_blank_tab, open_tab, role, wait }
 import ./dice { Throw }
 import ./die { all_faces }
 import ./helpers { idle, potter, tuesday_morning }
-import ./page_helpers { open_week, roll, save_week }
+import ./page_helpers { open_week, roll, save_week, saved_week, storage_key }
 import ./week { Week }
 
 with test_tabs
@@ -144,4 +144,36 @@ test "three warnings that each name all the dice don't push the buttons down" {
   save_week(tab, week)
   expect tab.count(css(".shortfall .tag")) == 9
   expect tab.bounding_box(css(".board")).y == top
+}
+
+fn open_touch_screen(width: Int, height: Int) -> BrowserTab {
+  tab = open_blank_tab()
+  tab.add_touch_screen()
+  tab.resize(width, height)
+  tab.visit("/?week=7")
+  tab
+}
+
+fn sentences(tab: BrowserTab) -> List<Text> { tab.texts(role(:tooltip)) }
+
+fn is_sentence_on_screen(tab: BrowserTab, width: Int, height: Int) -> Bool {
+  box = tab.bounding_box(role(:tooltip))
+  0.0 <= box.x <= F64(width) - box.width and 0.0 <= box.y <= F64(height) - box.height
+}
+
+test "a tap on a bar says what its errand needs, and picks and saves nothing" {
+  tab = open_touch_screen(390, 800)
+  before = tab.stored(:local, storage_key)
+  tab.tap(css(".bar", text: "Cake"))
+  expect sentences(tab)
+    == ["Cake contest, not open yet. Roll 13 or more, from Tuesday morning to Thursday afternoon."]
+  tab.tap(css(".bar", text: "Speech"))
+  expect sentences(tab)
+    == ["Wedding speech, not open yet. Roll 12 or more, from Saturday morning to Sunday evening."]
+  expect is_sentence_on_screen(tab, 390, 800)
+  expect tab.texts(css("#roll")) == ["Roll: Water the fern"]
+  expect tab.stored(:local, storage_key) == before
+
+  tab.tap(css("#roll"))
+  expect sentences(tab) == [] and saved_week(tab).diary.map(entry => entry.errand) == [:fern]
 }
