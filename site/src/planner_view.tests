@@ -177,3 +177,65 @@ test "a tap on a bar says what its errand needs, and picks and saves nothing" {
   tab.tap(css("#roll"))
   expect sentences(tab) == [] and saved_week(tab).diary.map(entry => entry.errand) == [:fern]
 }
+
+test "in any window, a finger gets every sentence that a mouse does, wholly on screen" {
+  set_time_limit(120s)
+  (width, height) = each((320, 568), (844, 390), (1280, 800))
+  tab = open_touch_screen(width, height)
+  var week = tuesday_morning()
+  week.play(:interview, Throw { cherry: 6, pear: 6, plum: 1 })
+  week.play(:bookcase, Throw { pear: 1 })
+  save_week(tab, week)
+
+  // Any other tooltip belongs in this test too, except an errand's deadline, which its bar gives.
+  expect tab.count(css("[data-tip]:not(.errand .tag)")) == 9
+  laptop = open_tab("/", browser: "laptop")
+  save_week(laptop, week)
+  for index in 1..=9 {
+    bar = css(".bar:nth-child({index})")
+    laptop.hover(bar)
+    tab.tap(bar)
+    wait(1s)
+    expect sentences(tab) == sentences(laptop) and is_sentence_on_screen(tab, width, height)
+    laptop.hover(css("h1"))
+    expect not tab.bounding_box(role(:tooltip)).overlaps(tab.bounding_box(css(".bars")))
+  }
+
+  expect saved_week(tab) == week and tab.is_disabled("Pick an errand")
+}
+
+test "a tapped bar's sentence stays until the player taps elsewhere or scrolls" {
+  set_time_limit(120s)
+  tab = open_touch_screen(390, 800)
+  for _ in 0..2 {
+    tab.tap(css(".bar", text: "Cake"))
+    wait(1m)
+    expect sentences(tab).size == 1
+  }
+
+  match each("tap", "swipe", "wheel") {
+    "tap" => tab.tap(css("h1"))
+    "wheel" => tab.scroll_by(css("html"), 0.0, 40.0)
+    else => {
+      speech = css(".bar", text: "Speech")
+      tab.finger_down(speech, 20.0, 5.0)
+      tab.finger_move(speech, 20.0, -60.0)
+      tab.finger_up()
+    }
+  }
+
+  wait(1s)
+  expect sentences(tab) == []
+}
+
+test "a click on a bar leaves no sentence behind, and Tab shows one" {
+  tab = open_tab("/?week=7")
+  tab.click(css(".bar", text: "Dentist"))
+  tab.hover(css("h1"))
+  wait(1s)
+  expect sentences(tab) == []
+  tab.press("tab")
+  wait(1s)
+  expect sentences(tab)
+    == ["Job interview, open. Roll 13 or more, from Monday morning to Tuesday evening."]
+}
