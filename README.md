@@ -34,6 +34,10 @@ The planner names each die that can't refill before a deadline, and the rolls th
 full dice too, so every week opens with a warning. Its tip about which dice are worth draining shows
 until a week's first roll, and after that whenever there's no warning.
 
+Each bar in the planner has a sentence that says what its errand needs, and when. A mouse or Tab shows
+it as a tooltip. A tap shows it next to the timeline, until the player taps elsewhere or scrolls, and
+picks and saves nothing.
+
 A week's number settles its errands and deadlines, but not its rolls. The week after the largest
 number that a save can hold is week 1.
 
@@ -246,7 +250,7 @@ the top of the window, and the two buttons pass over them as they scroll by.
 
 Also proved are which dice are sour or sweet, and each errand's result, chance and drained chance in the
 ending's list. The rest of the ending, the number expected, the captions and the layout are only tested,
-as is that an errand can be seen when a key reaches it.
+as are a tap on a bar, and that an errand can be seen when a key reaches it.
 
 One more test has two simple players try a hundred weeks. The one that drains its dice ends with a
 cloud of about 36% on average, and the one that rushes in with about 69%. A third follows every hint
@@ -268,9 +272,10 @@ A save is a week's number and its moves, which are played again on loading. So c
 are dealt, or which errands there are, can spoil saved weeks, and change where old links lead. Tests pin
 two weeks and a save for that reason. model.tests has the plain model, which must stay apart from the rules that it checks.
 
-The page uses Stet's look, icons, dialog, toasts, tooltips and shortcuts. It keeps to light colors, like
-a printed comic. The ending's list is a plain table, since extra/data_table adds 29 KB to the download
-and opts out of a check on outside text, which package.stet forbids. The page leaves out extra/sortable,
-since errands are picked one at a time as the dice change and there's no list to reorder. Only the ending has
-toasts. The notices and a hint's sentence aren't toasts, since those would cover Roll on a phone, and
-can't be taken down when the game saves or the pick changes.
+The page uses Stet's look, icons, dialog, toasts, tooltips and shortcuts. A finger gets no tooltip, so a
+tapped bar's sentence is in a floating panel. The page keeps to light colors, like a printed comic. The
+ending's list is a plain table, since extra/data_table adds 29 KB to the download and opts out of a
+check on outside text, which package.stet forbids. The page leaves out extra/sortable, since errands are
+picked one at a time as the dice change and there's no list to reorder. Only the ending has toasts. The
+notices and a hint's sentence aren't toasts, since those would cover Roll on a phone, and can't be taken
+down when the game saves or the pick changes.

@@ -54,6 +54,7 @@
 
 .bar span { overflow: hidden; text-overflow: ellipsis }
 .bar :global(svg) { flex: none; width: 0.8rem; height: 0.8rem; stroke-width: 3 }
+.tapped { outline: 2px solid var(--ink) }
 .bar.big { background: var(--raincoat); font-weight: 800 }
 .bar[data-status="not open yet"] { border-style: dashed; border-color: #8d899b; color: var(--faint-ink) }
 .bar.big[data-status="not open yet"] { background: var(--sunlight) }

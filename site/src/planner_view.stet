@@ -1,10 +1,13 @@
 // The week at a glance, and the warnings about refills.
 import icons { Icon }
+import widgets/floating
 import ./agenda { Appointment }
 import ./calendar { day_names, turn_name, turns_a_day }
 import ./dice { Color }
+import ./errands { Errand }
 import ./game
 import ./planner { Status, Warning }
+import ./week { Week }
 import ./words { goal_text }
 
 pub view Planner() {
@@ -17,6 +20,7 @@ pub view Planner() {
 // The grid has a column for each turn.
 view Timeline() {
   live turn = game.week.turn()
+  var tapped: Errand? = none
 
   <div class="timeline">
     <div class="days" aria-hidden="true">
@@ -26,11 +30,40 @@ view Timeline() {
     </div>
     <ol class="bars">
       for appointment in game.week.agenda.appointments.sorted_by(it => it.opens) {
-        <Bar appointment={appointment}/>
+        <Bar
+          appointment={appointment}
+          class.tapped={@tapped == appointment.errand}
+          on.pointerup={if event.touch or event.pen { @tapped = appointment.errand }}
+        />
       }
     </ol>
     if not game.week.is_over() { <div class="now" style.--turn={@turn}></div> }
+    if game.week.agenda.appointments.first_where(it => @tapped == it.errand) is some(appointment) {
+      <TappedBar appointment={appointment} on.close={@tapped = none}/>
+    }
   </div>
+}
+
+// A finger gets no tooltip, so this stands in for one. It's beside the whole timeline, where it
+// can't get in the way of a tap on another bar.
+view TappedBar(appointment: Appointment, on.close) {
+  task close_on_tap_elsewhere {
+    await Window.wait_for_press_outside(".bar, #tapped-bar")
+    await on.close()
+  }
+
+  task close_on_scroll {
+    await Window.wait_for(["scroll"])
+    await on.close()
+  }
+
+  <floating.Panel
+    id="tapped-bar"
+    anchor={:element(".timeline")}
+    placement={floating.Placement { align: :center }}
+  >
+    <p role="tooltip">{details(game.week, appointment)}</p>
+  </floating.Panel>
 }
 
 table status_text(status: Status) -> Str {
@@ -41,21 +74,27 @@ table status_text(status: Status) -> Str {
   :missed   => "missed"
 }
 
-view Bar(appointment: Appointment) {
+fn details(week: Week, appointment: Appointment) -> Text {
+  errand = appointment.errand
+  "{errand.title}, {status_text(planner.status(week, appointment))}. Roll {goal_text(errand.goal)}, "
+    + "from {turn_name(appointment.opens)} to {turn_name(appointment.due)}."
+}
+
+view Bar(appointment: Appointment, ...li) {
   live errand = appointment.errand
   live status = planner.status(game.week, appointment)
-  live details = "{@errand.title}, {status_text(@status)}. Roll {goal_text(@errand.goal)}, "
-    + "from {turn_name(appointment.opens)} to {turn_name(appointment.due)}."
+  live sentence = details(game.week, appointment)
 
   <li
     class="bar"
     class.big={@errand.kind == :big}
     data-status={status_text(@status)}
-    data-tip={@details}
-    aria-label={@details}
+    data-tip={@sentence}
+    aria-label={@sentence}
     tabindex="0"
     style.grid-column-start={appointment.opens + 1}
     style.grid-column-end={appointment.due + 2}
+    ...
   >
     <span>{@errand.short_title}</span>
     match @status {

@@ -197,8 +197,11 @@ test "in any window, a finger gets every sentence that a mouse does, wholly on s
     tab.tap(bar)
     wait(1s)
     expect sentences(tab) == sentences(laptop) and is_sentence_on_screen(tab, width, height)
-    laptop.hover(css("h1"))
     expect not tab.bounding_box(role(:tooltip)).overlaps(tab.bounding_box(css(".bars")))
+
+    // The mouse's tooltip may lie over the next bar, and takes a moment to go.
+    laptop.hover(css("h1"))
+    wait(1s)
   }
 
   expect saved_week(tab) == week and tab.is_disabled("Pick an errand")
@@ -207,8 +210,8 @@ test "in any window, a finger gets every sentence that a mouse does, wholly on s
 test "a tapped bar's sentence stays until the player taps elsewhere or scrolls" {
   set_time_limit(120s)
   tab = open_touch_screen(390, 800)
-  for _ in 0..2 {
-    tab.tap(css(".bar", text: "Cake"))
+  for target in [css(".bar", text: "Cake"), css(".bar", text: "Cake"), role(:tooltip)] {
+    tab.tap(target)
     wait(1m)
     expect sentences(tab).size == 1
   }
