@@ -112,11 +112,12 @@ know. It's then rescued:
 - The smallest cloud is kept if it's a whole number, 0 or more, whatever became of the rest.
 - Text that can't be read at all, such as a save that's cut off, gives a new game.
 
-A notice at the top of the page then says that the save was damaged, which week this is, and how many
-turns were kept. It doesn't block play, and stays until it's dismissed or the game next saves. That
-save puts the damaged text aside, under `use-up-the-bad-luck.unread`, or `.unread.2` and so on if that's
-taken. Until then a reload brings the notice back, even if it was dismissed. A save that's damaged while
-the page is open is rescued too, and nothing is saved over it until the notice has been shown.
+The page then goes to its top, where a notice says that the save was damaged, which week this is, and
+how many turns were kept. It doesn't block play, and stays until it's dismissed or the game next saves.
+That save puts the damaged text aside, under `use-up-the-bad-luck.unread`, or `.unread.2` and so on if
+that's taken. Until then a reload brings the notice back, even if it was dismissed. A save that's
+damaged while the page is open is rescued too, and nothing is saved over it until the notice has been
+shown.
 
 If the storage is full or blocked, play goes on, and a notice at the top says that the game couldn't be
 saved. That stays until it's dismissed or a save works. On a phone it takes the place of the line under

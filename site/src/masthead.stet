@@ -24,7 +24,7 @@ pub view Masthead() {
   }
 
   <header>
-    <h1><Lettering/></h1>
+    <h1 id="title"><Lettering/></h1>
     <p>
       "Each face comes up only once until all six are spent. So waste your bad rolls on toast, and shrink that cloud by Sunday."
     </p>

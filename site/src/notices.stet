@@ -1,4 +1,5 @@
 // Whatever the page has to tell the player. It's at the top, since Hint and Roll are at the foot.
+import browser
 import icons { Icon }
 import notices
 import ./game
@@ -6,6 +7,15 @@ import ./invitation
 import ./save
 
 pub view Notices() {
+  // A reload puts the page back where it was, which may leave Roll on top of the notice.
+  task show_damage {
+    run while save.shows_notice
+
+    if document.ready_state != :complete { await Window.wait_for(["load"]) }
+    _ = await Window.next_frame()
+    Window.scroll_into_view("title")
+  }
+
   <div id="top-notices">
     if save.shows_notice {
       week = save.current.week

@@ -34,6 +34,7 @@ const saveOf = (turns) => JSON.stringify({
   )),
 });
 
+const damaged = saveOf(20).replace("]", ",null]");
 const faults = [];
 
 await withPhone({}, async (phone) => {
@@ -42,7 +43,7 @@ await withPhone({}, async (phone) => {
 
   // What the page can say, and how to make it say that. With a long diary, Roll can scroll to the top.
   const messages = {
-    "Your save was damaged.": () => store(saveOf(20).replace("]", ",null]")).then(() => visit("")),
+    "Your save was damaged.": () => store(damaged).then(() => visit("")),
     "That link is broken.": () => visit("?week=seven"),
     "Your changes couldn't be saved on this device.": async () => {
       await phone.evaluate(`for (let size = 1 << 23; size >= 1; size >>= 1) {
@@ -79,6 +80,20 @@ await withPhone({}, async (phone) => {
     await bringOn();
     await phone.expect(`document.body.innerText.includes("${message}")`, true);
     await lookForCovers();
+  }
+
+  // A reload keeps the page's place, but Roll mustn't then hide the news that turns were lost.
+  for (const [width, height] of windows) {
+    await phone.resize(width, height);
+    await store(saveOf(20));
+    await visit("");
+    await phone.evaluate(`scrollTo(0, 1e6); scrollBy(0, document.querySelector("#roll").getBoundingClientRect().y)`);
+    await store(damaged);
+    await phone.reload();
+    await phone.expect(`{
+      const notice = document.querySelector("#damage-notice"), box = notice.getBoundingClientRect();
+      notice.contains(document.elementFromPoint(box.right - 40, box.y + box.height / 2));
+    }`, true);
   }
 
   // What's said about a postcard could outlast the ending.
