@@ -20,6 +20,10 @@ E goes through the errands, 1, 2 and 3 pick up or put down the dice, H gives a h
 The page always names the week's number and, until the week is over, the turn to play. At 390 by 800,
 a first visit shows one whole errand, the dice, Hint and Roll without scrolling.
 
+There are some limits:
+- A week's number of eight digits or more may clip the first errand on a phone's first screen.
+- The keys go by the character typed, so on some keyboard layouts they do nothing, or need Shift.
+
 | Errand | Needs | Cloud, if it goes well | If it flops | When |
 |-|-|-|-|-|
 | Big deal | at least 12 or 13 | −18 | +10 | One try, by its deadline |
@@ -98,6 +102,10 @@ saved, counts toward the smallest cloud and leads to week 8.
 - Once a link has been followed, declined or found broken, its query is taken out of the address. The
   rest stays, including any user name and password.
 
+There are some limits:
+- A link replaces a week with no turn played, and doesn't name the week that was left.
+- A postcard doesn't mark missed deadlines, and can only be had through the clipboard.
+
 ## Saves
 
 The browser keeps the current week and your smallest final cloud, and a reload doesn't take back a
@@ -127,7 +135,8 @@ says so until it's dismissed, the dice are rolled or a week is started.
 There are some limits:
 - Saves are in the browser's ordinary storage. So a browser that's killed can lose its last minute of
   rolls, and if two tabs roll within a few milliseconds, one roll may be lost.
-- An edit to a save that keeps within the rules isn't noticed.
+- A tab that couldn't save may go on failing once another tab has saved. It says so.
+- An edit to a save that keeps within the rules, and to the names that the game knows, isn't noticed.
 
 ## The rules that it keeps
 
@@ -259,7 +268,8 @@ for a thousand weeks, and wins about 62% of the big deals.
 
 ## The code
 
-It's all in site/src, with each file's tests and styles beside it.
+It's all in site/src, with each file's tests and styles beside it. The scripts in site/test try what a
+page test can't: blocked storage, an address with a password, and what lies on top of a button.
 
 | Part | Files |
 |-|-|
