@@ -123,14 +123,17 @@ export async function withPhone(preferences, steps) {
 
   // Chromium won't start as root with its sandbox on, and it only ever opens our own page.
   if (process.getuid() === 0) flags.push("--no-sandbox");
-  const stdio = ["ignore", "ignore", "ignore", "pipe", "pipe"];
+
+  // Its helpers share its standard error, so that only closes once they've all left the profile.
+  const stdio = ["ignore", "ignore", "pipe", "pipe", "pipe"];
   const browser = spawn(program, flags, { stdio, timeout: 240_000 });
+  browser.stderr.resume();
   const closed = once(browser, "close").then(() => server.close());
   try {
     await steps(await openPhone(connect(browser), `127.0.0.1:${server.address().port}`));
   } finally {
     browser.kill();
     await closed;
-    rmSync(profile, { recursive: true, force: true, maxRetries: 10 });
+    rmSync(profile, { recursive: true });
   }
 }
