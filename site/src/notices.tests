@@ -72,3 +72,11 @@ test "what's said about a postcard goes with its week, and doesn't come back at 
   save_week(tab, week_at(2, 28))
   expect tab.count(css(".toast")) == 0
 }
+
+test "the notice that a save failed is at the top after a dialog too" {
+  tab = open_week(week_at(1, 1))
+  tab.set_storage_full(true)
+  tab.visit("/?week=7")
+  for control in ["Tear it out", "How to play", "Fine"] { tab.click(control) }
+  expect tab.count(role(:alert)) == 1 and tab.texts(css("#top-notices p")) == [unsaved]
+}
