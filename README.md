@@ -20,10 +20,6 @@ E goes through the errands, 1, 2 and 3 pick up or put down the dice, H gives a h
 The page always names the week's number and, until the week is over, the turn to play. At 390 by 800,
 a first visit shows one whole errand, the dice, Hint and Roll without scrolling.
 
-There are some limits:
-- A week's number of eight digits or more may clip the first errand on a phone's first screen.
-- The keys go by the character typed, so on some keyboard layouts they do nothing, or need Shift.
-
 | Errand | Needs | Cloud, if it goes well | If it flops | When |
 |-|-|-|-|-|
 | Big deal | at least 12 or 13 | −18 | +10 | One try, by its deadline |
@@ -44,6 +40,10 @@ picks and saves nothing.
 
 A week's number settles its errands and deadlines, but not its rolls. The week after the largest
 number that a save can hold is week 1.
+
+There are some limits:
+- A week's number of eight digits or more may clip the first errand on a phone's first screen.
+- The keys go by the character typed, so on some keyboard layouts they do nothing, or need Shift.
 
 ### Draining
 
