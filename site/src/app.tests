@@ -1,7 +1,7 @@
 import test_tabs { css, open_tab, wait }
 import ./dice { Throw }
-import ./helpers { idle, tuesday_morning, uneven_dice }
-import ./page_helpers { faces_left, open_week, roll, save_week, saved_week }
+import ./helpers { tuesday_morning, uneven_dice, week_at }
+import ./page_helpers { faces_left, open_week, roll, save_week, saved_week, sulk }
 import ./week { Entry, Week }
 
 with test_tabs
@@ -28,12 +28,9 @@ test "the page names the week and the turn to play, also while it shows the last
   save_week(tab, uneven_dice())
   expect tab.texts(css(".this-turn")) == ["Week 1, Monday evening"]
 
-  var week = Week(40)
-  idle(edit week, 27)
-  save_week(tab, week)
+  save_week(tab, week_at(40, 27))
   expect tab.texts(css(".this-turn")) == ["Week 40, Sunday evening"]
-  tab.click(css(".errand:last-child"))
-  roll(tab)
+  sulk(tab)
   expect tab.texts(css(".this-turn")) == ["Week 40 is over"]
 }
 
@@ -59,8 +56,7 @@ test "a die loses a face with each roll and refills on the sixth, while the othe
   tab = open_tab("/")
   for die in ["#die-pear", "#die-plum"] { tab.click(css(die)) }
   for expected in [5, 4, 3, 2, 1, 6] {
-    tab.click(css(".errand:last-child"))
-    roll(tab)
+    sulk(tab)
     expect faces_left(tab, :cherry).size == expected and faces_left(tab, :pear).size == 6
   }
 
@@ -202,9 +198,7 @@ test "the Roll button makes each throw about as often, and wins about as often a
 
 test "clicking about at random never breaks the page" {
   set_time_limit(120s)
-  var week = Week(1)
-  idle(edit week, each(0, 12, 26, 28))
-  open_week(week).run_random_steps(30)
+  open_week(week_at(1, each(0, 12, 26, 28))).run_random_steps(30)
 }
 
 test "each face is drawn with its own number of pips" {

@@ -1,8 +1,7 @@
 import test_tabs { BrowserTab, css, open_tab }
 import ./dice { Color, Throw }
-import ./helpers { idle, tuesday_morning, week_of_trifles }
+import ./helpers { tuesday_morning, week_at, week_of_trifles }
 import ./page_helpers { faces_left, open_week, roll }
-import ./week { Week }
 
 with test_tabs
 
@@ -68,9 +67,7 @@ test "toast that goes well four times has three captions and then the first, als
 
 // Toast comes round every seven turns, when Plum shows 1, 2, 3 and 4.
 test "each outcome has its own rotation, and the stage has the diary's caption" {
-  var week = Week(1)
-  idle(edit week, 22)
-  tab = open_week(week)
+  tab = open_week(week_at(1, 22))
   expect toast_captions(tab) == [
     "Burnt and soggy at once. Better the toast than me.",
     "The smoke alarm and the cloud are now in talks.",

@@ -1,7 +1,7 @@
 import test_tabs { BrowserTab, css, open_tab, wait }
 import ./dice { Color, Throw }
-import ./helpers { idle, tuesday_morning, week_of_trifles }
-import ./page_helpers { faces_left, open_week, roll, saved_week }
+import ./helpers { idle, tuesday_morning, week_at, week_of_trifles }
+import ./page_helpers { faces_left, open_week, panels, roll, saved_week, sulk }
 
 with test_tabs
 
@@ -22,7 +22,7 @@ test "the ending sums up the week" {
   expect tab.texts(css("#verdict")) == ["Severe weather"]
   expect tab.texts(css(".outcome")) == ["The cloud has grown by 24%."]
   expect tab.texts(css(".ending dd")) == ["1 of 4", "0.4", "1 of 5", "14 of 18"]
-  expect tab.count(css(".strip .drawn")) == 28 and tab.count(css(".epilogue")) == 1
+  expect panels(tab) == 28 and tab.count(css(".epilogue")) == 1
   expect tab.count(css("#roll")) == 0
 }
 
@@ -86,9 +86,7 @@ test "the week can be copied for a friend" {
 }
 
 test "a postcard's link has the page's address and the postcard's own week, and nothing else" {
-  var week = Week(7)
-  idle(edit week, 28)
-  tab = open_week(week)
+  tab = open_week(week_at(7, 28))
   tab.visit("/?from=chat")
   tab.click("Read the diary")
   expect tab.address() == "/?from=chat#diary"
@@ -103,7 +101,7 @@ test "the next week starts afresh, can be played to its end, and remembers the l
   tab = open_week(finished_week())
   tab.click("Start week 2")
   tab.click("Not yet")
-  expect tab.count(css(".strip .drawn")) == 28
+  expect panels(tab) == 28
 
   tab.click("Start week 2")
   tab.click("Tear it out")
@@ -113,10 +111,7 @@ test "the next week starts afresh, can be played to its end, and remembers the l
 
   // Doing nothing but sulk misses every appointment, which adds 60, and three dice seldom win a
   // sulk.
-  for _ in 0..28 {
-    tab.click(css(".errand:last-child"))
-    roll(tab)
-  }
+  for _ in 0..28 { sulk(tab) }
 
   expect tab.has_text(css(".outcome"), "Your driest week ended at 124%.")
   expect tab.is_visible("Start week 3") and tab.is_focused(css("#verdict"))
@@ -153,14 +148,11 @@ test "a week that wins everything ends with a wisp, a whole rainbow and a record
 
 // On a phone, this button appears just where Roll was.
 test "one more tap after the last roll doesn't throw away the diary" {
-  var week = Week(1)
-  idle(edit week, 27)
-  tab = open_week(week)
-  tab.click(css(".errand:last-child"))
-  roll(tab)
+  tab = open_week(week_at(1, 27))
+  sulk(tab)
   tab.click("Start week 2")
   tab.reload()
-  expect tab.count(css(".strip .drawn")) == 28
+  expect panels(tab) == 28
 }
 
 test "two tabs that both say yes only start one new week" {
@@ -170,7 +162,7 @@ test "two tabs that both say yes only start one new week" {
   second.click("Tear it out")
   roll(second)
   first.click("Tear it out")
-  expect saved_week(first).number == 2 and first.count(css(".strip .drawn")) == 1
+  expect saved_week(first).number == 2 and panels(first) == 1
   expect first.is_visible("Another tab has moved the week on, so its diary has been kept.")
 }
 
@@ -185,7 +177,7 @@ test "a week that ends with no cloud stays, until the player says yes to the nex
     wait(10m)
     tab.click("Start week 2")
     tab.click("Not yet")
-    expect tab.texts(css("#verdict")) == ["Clear skies"] and tab.count(css(".strip .drawn")) == 28
+    expect tab.texts(css("#verdict")) == ["Clear skies"] and panels(tab) == 28
     expect tab.texts(css(".meter")) == ["Cloud: 0%"]
     tab.reload()
   }

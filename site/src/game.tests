@@ -1,8 +1,6 @@
-import json
 import test_tabs { BrowserTab, css, wait }
 import ./helpers { week_at }
-import ./page_helpers { open_week, saved_week, storage_key }
-import ./saved_game { SavedGame }
+import ./page_helpers { open_week, panels, pick_sulk, save_of, saved_text, saved_week, storage_key }
 
 with test_tabs
 
@@ -14,7 +12,7 @@ fn Change.begin(self) -> (BrowserTab, Text) {
   tab = open_week(week_at(2, if self == :next_week { 28 } else { 9 }))
   match self {
     :roll => {
-      tab.click(css(".errand:last-child"))
+      pick_sulk(tab)
       (tab, css("#roll"))
     }
     :restart => {
@@ -37,12 +35,12 @@ test "no control changes a week that the player wasn't looking at" {
   set_time_limit(120s)
   (tab, control) = each(Change.all).begin()
   (number, turn) = each((2, 3), (2, 10), (3, 0), (3, 9), (3, 28), (1, 28))
-  elsewhere = json.encode(SavedGame(week: week_at(number, turn), best_cloud: 40))
+  elsewhere = save_of(week_at(number, turn), best_cloud: 40)
   tab.store(:local, storage_key, elsewhere, is_heard: false)
   tab.click(control)
   wait(2s)
-  expect tab.stored(:local, storage_key) == elsewhere
-  expect tab.count(css(".strip .drawn")) == turn
+  expect saved_text(tab) == elsewhere
+  expect panels(tab) == turn
 }
 
 test "each control changes the week that the player was looking at" {

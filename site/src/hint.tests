@@ -1,6 +1,6 @@
 import ./helpers {
   dice_with, drained_dice, fives_and_sixes, hopeless_interview, idle, sour_dice, sure_interview,
-  uneven_dice, week_after,
+  uneven_dice, week_after, week_at,
 }
 
 fn pick(week: Week) -> (Errand, List<Color>) {
@@ -59,8 +59,7 @@ test "a tie goes to the trifle, and the stakes count as well as the chance" {
 }
 
 test "there's no hint once the last deadline has gone" {
-  var week = Week(1)
-  idle(edit week, 26)
+  var week = week_at(1, 26)
   expect pick(week) == (:cake_contest, Color.all)
   for _ in 0..2 {
     idle(edit week, 1)

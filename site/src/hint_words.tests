@@ -1,12 +1,12 @@
 // Hints, as the page gives them.
-import json
 import test_tabs { BrowserTab, css, open_blank_tab, open_tab, wait }
 import ./helpers {
   drained_dice, fives_and_sixes, hopeless_interview, idle, sour_dice, sure_interview, uneven_dice,
   week_after,
 }
-import ./page_helpers { open_week, roll, save_week, saved_week, storage_key }
-import ./saved_game { SavedGame }
+import ./page_helpers {
+  damaged_save_of, open_week, roll, save_of, saved_text, saved_week, storage_key,
+}
 
 with test_tabs
 
@@ -32,7 +32,7 @@ test "on a first visit, Hint or H picks the dentist and all the dice, and plays 
   expect sentence(tab)
     == "“See the dentist” is ready, since draining won't help, so try it with all three dice."
   expect tab.texts(css(".chance")) == ["84%", "26%", "100%", "5%"]
-  expect tab.count(css(".drawn")) == 0 and tab.stored(:local, storage_key) is none
+  expect tab.count(css(".drawn")) == 0 and saved_text(tab) is none
 }
 
 test "a hint picks a big deal that's ready, unless another errand is due" {
@@ -118,7 +118,7 @@ test "the sentence goes when another tab plays the turn, or a frozen tab finds t
   expect sentence(first) == ""
 
   first.click("Hint")
-  first.store(:local, storage_key, json.encode(SavedGame(week: sour_dice())), is_heard: false)
+  first.store(:local, storage_key, save_of(sour_dice()), is_heard: false)
   roll(first)
   expect sentence(first) == "" and saved_week(first) == sour_dice()
 }
@@ -126,10 +126,10 @@ test "the sentence goes when another tab plays the turn, or a frozen tab finds t
 // Week 1 with no moves is also what the slot holds while it can't read the save.
 test "the sentence goes when another tab replaces or removes a damaged save" {
   tab = open_tab("/")
-  tab.store(:local, storage_key, json.encode(SavedGame(week: sour_dice())).replace("]", ",null]"))
+  tab.store(:local, storage_key, damaged_save_of(sour_dice()))
   tab.click("Hint")
   expect sentence(tab) != ""
-  tab.store(:local, storage_key, each(some(json.encode(SavedGame())), none))
+  tab.store(:local, storage_key, each(some(save_of(Week(1))), none))
   expect tab.count(css(".drawn")) == 0 and sentence(tab) == ""
   expect picks(tab) == ["Make toast", "Cherry", "Pear", "Plum"]
 }
@@ -166,7 +166,7 @@ test "in any window, wherever it's scrolled to, the sentence comes into view wit
   idle(edit week, turns)
   tab = open_week(week)
   if has_notices {
-    tab.store(:local, storage_key, json.encode(SavedGame(week: week)).replace("]", ",null]"))
+    tab.store(:local, storage_key, damaged_save_of(week))
     tab.visit("/?week=seven")
     expect tab.count(css(".notice")) == 2
   }

@@ -1,7 +1,9 @@
-import json
-import test_tabs { BrowserTab, css, open_blank_tab, open_tab, role, wait }
+import test_tabs { BrowserTab, css, open_tab, wait }
 import ./helpers { week_at }
-import ./page_helpers { faces_left, open_week, roll, save_week, saved_week, storage_key }
+import ./page_helpers {
+  cut_off_save, open_save, open_week, panels, put_aside, roll, save_week, saved_text, saved_week,
+  storage_key, stored_game,
+}
 import ./saved_game { SavedGame }
 import ./week { CloudSize }
 
@@ -9,10 +11,6 @@ with test_tabs
 
 fn this_turn(tab: BrowserTab) -> List<Text> { tab.texts(css(".this-turn")) }
 fn is_asking(tab: BrowserTab) -> Bool { tab.count(css("dialog")) == 1 }
-
-fn saved_game(tab: BrowserTab) -> SavedGame {
-  json.decode<SavedGame>(tab.stored(:local, storage_key) else "")
-}
 
 fn play_trifles(tab: BrowserTab, turns: Int) {
   for _ in 0..turns {
@@ -36,7 +34,7 @@ test "a newcomer who follows a postcard's link lands in its week, which is saved
   expect tab.texts(css("#errand-interview .tag")) == ["8 turns left"]
 
   roll(tab)
-  saved = saved_game(tab)
+  saved = stored_game(tab)
   expect saved.week.number == 7 and saved.week.diary.map(entry => entry.errand) == [:fern]
   expect saved.best_cloud is none
 }
@@ -75,7 +73,7 @@ test "a link can't set a cloud, and its week then counts toward the smallest" {
   set_time_limit(120s)
   tab = open_tab("/?week=7&cloud=0&best_cloud=0")
   expect this_turn(tab) == ["Week 7, Monday morning"]
-    and saved_game(tab) == SavedGame(week: Week(7))
+    and stored_game(tab) == SavedGame(week: Week(7))
   expect tab.texts(css(".meter")) == ["Cloud: 100%"]
   play_trifles(tab, 28)
   expect this_turn(tab) == ["Week 7 is over"] and not tab.has_text(css(".outcome"), "driest")
@@ -83,7 +81,7 @@ test "a link can't set a cloud, and its week then counts toward the smallest" {
   cloud = saved_week(tab).cloud()
   tab.click("Start week 8")
   tab.click("Tear it out")
-  expect saved_game(tab) == SavedGame(week: Week(8), best_cloud: cloud)
+  expect stored_game(tab) == SavedGame(week: Week(8), best_cloud: cloud)
 }
 
 test "a reload doesn't follow the link again, in its week or in the next" {
@@ -120,12 +118,12 @@ test "a link asks before it tears out any diary, and a no changes nothing" {
     expect tab.is_visible(
       "Your diary of week {number} has {turns} in it, and is torn out to make room."
     )
-    expect saved_game(tab) == before and tab.count(css(".strip .drawn")) == turn
+    expect stored_game(tab) == before and panels(tab) == turn
   }
 
   if each(true, false) { tab.click("Keep my week") } else { tab.press("escape") }
   tab.reload()
-  expect saved_game(tab) == before and not is_asking(tab)
+  expect stored_game(tab) == before and not is_asking(tab)
 }
 
 test "after a yes the link's week starts, and only a finished week counts toward the smallest cloud" {
@@ -142,7 +140,7 @@ test "after a yes the link's week starts, and only a finished week counts toward
   tab = open_week(week_at(number, turn), best_cloud: best_before)
   tab.visit("/?week=7")
   tab.click("Tear it out")
-  expect saved_game(tab) == SavedGame(week: Week(7), best_cloud: best_after)
+  expect stored_game(tab) == SavedGame(week: Week(7), best_cloud: best_after)
   expect tab.texts(css("#roll")) == ["Roll: Water the fern"] and tab.is_focused(css("#roll"))
   roll(tab)
   tab.reload()
@@ -168,8 +166,8 @@ test "a tab that's already open follows into the link's week, and forgets its pi
 }
 
 test "a link doesn't save over a damaged save until the player has been told" {
-  (text, detail, accept, best_cloud) = each(
-    (`{"week":3,"mov`, "You're in week 1, and no turn was kept.", "Play it", none),
+  (text, detail, accept, best_cloud) = each<(Text, Text, Text, CloudSize?)>(
+    (cut_off_save, "You're in week 1, and no turn was kept.", "Play it", none),
     (
       `{"week":7,"moves":[{"errand":"fern","throw":{"cherry":2}},null],"best_cloud":12}`,
       "Your diary of week 7 has 1 turn in it, and is torn out to make room.",
@@ -177,18 +175,16 @@ test "a link doesn't save over a damaged save until the player has been told" {
       some(12),
     ),
   )
-  tab = open_tab("/")
-  tab.store(:local, storage_key, text)
+  tab = open_save(text)
   tab.visit("/?week=7")
   expect tab.is_visible("Your save was damaged. {detail}")
   tab.click("Keep my week")
-  expect tab.stored(:local, storage_key) == text and tab.count(css("#damage-notice")) == 1
+  expect saved_text(tab) == text and tab.count(css("#damage-notice")) == 1
 
   tab.visit("/?week=7")
   tab.click(accept)
-  expect saved_game(tab) == SavedGame(week: Week(7), best_cloud: best_cloud)
-  expect tab.stored(:local, "{storage_key}.unread") == text
-    and tab.count(css("#damage-notice")) == 0
+  expect stored_game(tab) == SavedGame(week: Week(7), best_cloud: best_cloud)
+  expect put_aside(tab) == text and tab.count(css("#damage-notice")) == 0
 }
 
 const broken_link = "That link is broken."
@@ -199,7 +195,7 @@ test "a broken link opens week 1, and says so until the dice are rolled" {
   tab = open_tab("/?week=" + each("0", "-3", "7.5", "seven", "", "9223372036854775808"))
   wait(10m)
   expect this_turn(tab) == ["Week 1, Monday morning"] and notices(tab) == [broken_link]
-  expect tab.stored(:local, storage_key) is none
+  expect saved_text(tab) is none
   roll(tab)
   expect this_turn(tab) == ["Week 1, Monday lunchtime"] and notices(tab) == []
   tab.reload()
@@ -209,7 +205,7 @@ test "a broken link opens week 1, and says so until the dice are rolled" {
 test "an address with no week is left alone, and nothing is said" {
   tab = open_tab("/?from=chat")
   expect this_turn(tab) == ["Week 1, Monday morning"] and notices(tab) == []
-  expect tab.address() == "/?from=chat" and tab.stored(:local, storage_key) is none
+  expect tab.address() == "/?from=chat" and saved_text(tab) is none
 }
 
 test "a broken link leaves the saved week as it was, and its notice can be dismissed" {
@@ -218,7 +214,7 @@ test "a broken link leaves the saved week as it was, and its notice can be dismi
   tab.visit("/?week=seven")
   expect notices(tab) == [broken_link] and not is_asking(tab)
   tab.click("Dismiss")
-  expect notices(tab) == [] and saved_game(tab) == SavedGame(week: week, best_cloud: 40)
+  expect notices(tab) == [] and stored_game(tab) == SavedGame(week: week, best_cloud: 40)
 }
 
 test "in any window, a broken link's notice is clear of a damaged save's, and of the controls" {
@@ -226,7 +222,7 @@ test "in any window, a broken link's notice is clear of a damaged save's, and of
   (width, height) = each((360, 640), (844, 390), (1280, 720))
   tab = open_tab("/")
   tab.resize(width, height)
-  tab.store(:local, storage_key, `{"week":3,"mov`)
+  tab.store(:local, storage_key, cut_off_save)
   tab.visit("/?week=seven")
   expect notices(tab)
     == ["Your save was damaged. This is week 1, and no turn was kept.", broken_link]

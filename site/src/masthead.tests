@@ -1,7 +1,6 @@
-import json
 import test_tabs { css, open_tab, wait }
-import ./helpers { idle, tuesday_morning }
-import ./page_helpers { faces_left, open_week, roll, saved_week, storage_key }
+import ./helpers { tuesday_morning, week_at }
+import ./page_helpers { faces_left, open_week, saved_week, stored_game, sulk }
 import ./saved_game { SavedGame }
 import ./week { Week }
 
@@ -29,8 +28,7 @@ test "R spends no turn without an errand or without a die, and E starts from the
 }
 
 test "the keys do nothing once the week is over" {
-  var week = Week(1)
-  idle(edit week, 28)
+  week = week_at(1, 28)
   tab = open_week(week)
   for key in ["e", "r"] { tab.press(key) }
   wait(1s)
@@ -69,23 +67,17 @@ test "starting again asks first, and then clears the week and the errand that wa
 }
 
 test "starting again keeps the week's number and the driest week" {
-  var week = Week(3)
-  idle(edit week, 2)
-  tab = open_week(week, best_cloud: 40)
+  tab = open_week(week_at(3, 2), best_cloud: 40)
   tab.click("Start again")
   tab.click("Tear it out")
-  expect json.decode<SavedGame>(tab.stored(:local, storage_key) else "")
-    == SavedGame(week: Week(3), best_cloud: 40)
+  expect stored_game(tab) == SavedGame(week: Week(3), best_cloud: 40)
 }
 
 test "starting again doesn't tear out a week that another tab finished while it was asking" {
-  var week = Week(1)
-  idle(edit week, 27)
-  first = open_week(week)
+  first = open_week(week_at(1, 27))
   second = open_tab("/")
   first.click("Start again")
-  second.click(css(".errand:last-child"))
-  roll(second)
+  sulk(second)
   first.click("Tear it out")
   expect saved_week(first).is_over() and first.is_visible("Start week 2")
   expect first.is_visible("Another tab has moved the week on, so its diary has been kept.")

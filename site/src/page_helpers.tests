@@ -7,22 +7,42 @@ import ./week { CloudSize, Week }
 
 pub const storage_key = "use-up-the-bad-luck"
 
-// Opens the page partway through a week.
-pub fn open_week(week: Week, best_cloud: CloudSize? = none) -> BrowserTab {
+pub fn save_of(week: Week, best_cloud: CloudSize? = none) -> Text {
+  json.encode(SavedGame(week: week, best_cloud: best_cloud))
+}
+
+// It has a move that can't be read after the week's own, so all of the week is rescued from it.
+pub fn damaged_save_of(week: Week) -> Text { save_of(week).replace("]", ",null]") }
+
+// Nothing can be rescued from this.
+pub const cut_off_save = `{"week":3,"mov`
+
+// Opens the page in a browser that has this text for its save.
+pub fn open_save(text: Str) -> BrowserTab {
   tab = open_tab("/")
-  save_week(tab, week, best_cloud: best_cloud)
+  tab.store(:local, storage_key, text)
   tab.reload()
   tab
 }
 
-// The page hears this as another tab's save.
-pub fn save_week(tab: BrowserTab, week: Week, best_cloud: CloudSize? = none) {
-  tab.store(:local, storage_key, json.encode(SavedGame(week: week, best_cloud: best_cloud)))
+// Opens the page partway through a week.
+pub fn open_week(week: Week, best_cloud: CloudSize? = none) -> BrowserTab {
+  open_save(save_of(week, best_cloud: best_cloud))
 }
 
-pub fn saved_week(tab: BrowserTab) -> Week {
-  json.decode<SavedGame>(tab.stored(:local, storage_key) else panic("nothing is saved")).week
+// The page hears this as another tab's save.
+pub fn save_week(tab: BrowserTab, week: Week) { tab.store(:local, storage_key, save_of(week)) }
+
+pub fn saved_text(tab: BrowserTab) -> Text? { tab.stored(:local, storage_key) }
+
+pub fn stored_game(tab: BrowserTab) -> SavedGame {
+  json.decode<SavedGame>(saved_text(tab) else panic("nothing is saved"))
 }
+
+pub fn saved_week(tab: BrowserTab) -> Week { stored_game(tab).week }
+
+// The first damaged text that was saved over.
+pub fn put_aside(tab: BrowserTab) -> Text? { tab.stored(:local, "{storage_key}.unread") }
 
 // Rolls, and waits for the dice to settle.
 pub fn roll(tab: BrowserTab) {
@@ -30,7 +50,18 @@ pub fn roll(tab: BrowserTab) {
   wait(1s)
 }
 
+// The sulk is always on offer, and always last in the list.
+pub fn pick_sulk(tab: BrowserTab) { tab.click(css(".errand:last-child")) }
+
+pub fn sulk(tab: BrowserTab) {
+  pick_sulk(tab)
+  roll(tab)
+}
+
 // The faces that are drawn as still being on a die.
 pub fn faces_left(tab: BrowserTab, color: Color) -> List<Face> {
   all_faces.filter(face => tab.count(css("#die-{color.name} .faces [aria-label='{face}']")) == 1)
 }
+
+// How many turns the diary has drawn.
+pub fn panels(tab: BrowserTab) -> Int { tab.count(css(".strip .drawn")) }

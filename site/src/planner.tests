@@ -1,5 +1,5 @@
 import ./dice { Throw }
-import ./helpers { idle, potter }
+import ./helpers { idle, potter, week_at }
 import ./week { WeekNumber }
 
 fn summary(week: Week) -> List<Text> {
@@ -70,8 +70,7 @@ test "the dice with no warning all refill in time, without missing a deadline on
 
 // This is as tight as it gets. In week 7, the taxes open on turn 20 and are due on turn 24.
 test "a die with five faces left refills just in time for an errand that hasn't opened" {
-  var week = Week(7)
-  idle(edit week, 19)
+  var week = week_at(7, 19)
   taxes = week.agenda.appointments[7]
   expect taxes == Appointment { errand: :taxes, opens: 20, due: 24 }
   expect status(week, taxes) == :upcoming and week.dice.plum.left.size == 5

@@ -1,8 +1,8 @@
 import test_tabs { BrowserTab, css, open_blank_tab, open_tab, role, wait }
 import ./dice { Throw }
 import ./die { all_faces }
-import ./helpers { idle, potter, tuesday_morning }
-import ./page_helpers { open_week, roll, save_week, saved_week, storage_key }
+import ./helpers { idle, potter, tuesday_morning, week_at }
+import ./page_helpers { open_week, roll, save_week, saved_text, saved_week, sulk }
 import ./week { Week }
 
 with test_tabs
@@ -30,8 +30,7 @@ test "the planner names each die that can't refill before each deadline" {
 
 // The parcel is due on turn 23, the vet on 25 and the cake on 26.
 test "three deadlines close together each get their warning" {
-  var week = Week(1)
-  idle(edit week, 21)
+  var week = week_at(1, 21)
   potter(edit week, [Throw { pear: 1 }])
   tab = open_week(week)
   expect tab.texts(css(".shortfall > *")) == [
@@ -50,8 +49,7 @@ test "dice with time to refill get no warning, and a turn can bring one on" {
   tab = open_week(week)
   expect tab.is_visible("No refill is out of reach") and shows_tip(tab)
   tab.click(css("#die-pear"))
-  tab.click(css(".errand:last-child"))
-  roll(tab)
+  sulk(tab)
   expect tab.texts(css(".shortfall > *")) == ["Shelves: 5 turns to spare.", "Pear needs 6 rolls"]
 }
 
@@ -88,9 +86,7 @@ test "a full die is named before it's rolled, if it couldn't then refill in time
     "Plum needs 6 rolls",
   ]
 
-  var week = Week(2)
-  idle(edit week, 11)
-  save_week(tab, week)
+  save_week(tab, week_at(2, 11))
   expect tab.texts(css(".shortfall:last-child > *"))
     == ["Taxes: 5 turns to spare.", "Cherry needs 6 rolls", "Pear needs 6 rolls"]
 }
@@ -114,9 +110,7 @@ test "the tip shows beside the warnings until the first roll" {
 
 test "the tip comes back with each week, and with one that's started again" {
   (turns, control) = each((1, "Start again"), (28, "Start week 2"))
-  var week = Week(1)
-  idle(edit week, turns)
-  tab = open_week(week)
+  tab = open_week(week_at(1, turns))
   expect not shows_tip(tab)
   tab.click(control)
   tab.click("Tear it out")
@@ -163,7 +157,7 @@ fn is_sentence_on_screen(tab: BrowserTab, width: Int, height: Int) -> Bool {
 
 test "a tap on a bar says what its errand needs, and picks and saves nothing" {
   tab = open_touch_screen(390, 800)
-  before = tab.stored(:local, storage_key)
+  before = saved_text(tab)
   tab.tap(css(".bar", text: "Cake"))
   expect sentences(tab)
     == ["Cake contest, not open yet. Roll 13 or more, from Tuesday morning to Thursday afternoon."]
@@ -172,7 +166,7 @@ test "a tap on a bar says what its errand needs, and picks and saves nothing" {
     == ["Wedding speech, not open yet. Roll 12 or more, from Saturday morning to Sunday evening."]
   expect is_sentence_on_screen(tab, 390, 800)
   expect tab.texts(css("#roll")) == ["Roll: Water the fern"]
-  expect tab.stored(:local, storage_key) == before
+  expect saved_text(tab) == before
 
   tab.tap(css("#roll"))
   expect sentences(tab) == [] and saved_week(tab).diary.map(entry => entry.errand) == [:fern]

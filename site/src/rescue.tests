@@ -1,6 +1,6 @@
 import ./dice { Color }
 import ./errands { Errand }
-import ./helpers { idle }
+import ./helpers { week_at }
 import ./saved_game { read_save }
 
 // The week's number, its turns and the smallest cloud. FERN and TEA are week 7's first two trifles.
@@ -75,8 +75,7 @@ test "wherever a bad move is put in a week, just the turns before it are kept" (
 }
 
 test "a move after Sunday evening goes, and the finished week stays" {
-  var week = Week(7)
-  idle(edit week, 28)
+  week = week_at(7, 28)
   text = json.encode(SavedGame(week: week)).replace("]", `,{"errand":"fern","throw":{"pear":2}}]`)
   expect read_save(text) is none and rescue(text).week == week
 }

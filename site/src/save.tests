@@ -1,8 +1,10 @@
-import json
 import test_tabs { BrowserTab, css, open_tab, wait }
 import ./errands { Errand }
-import ./helpers { idle, week_after }
-import ./page_helpers { faces_left, open_week, roll, saved_week }
+import ./helpers { week_after, week_at }
+import ./page_helpers {
+  damaged_save_of, faces_left, open_save, panels, put_aside, roll, save_of, saved_text, saved_week,
+  stored_game, sulk,
+}
 
 with test_tabs
 
@@ -20,32 +22,14 @@ fn save_text(week: Int = 7, moves: Str = three_moves, best_cloud: Int = 12) -> T
 
 const damaged = save_text(moves: "{three_moves},{repeated_face},{dentist}")
 
-fn open_text(text: Str) -> BrowserTab {
-  tab = open_tab("/")
-  tab.store(:local, storage_key, text)
-  tab.reload()
-  tab
-}
-
 fn notices(tab: BrowserTab) -> List<Text> { tab.texts(css("#damage-notice p")) }
-fn panels(tab: BrowserTab) -> Int { tab.count(css(".strip .drawn")) }
-fn put_aside(tab: BrowserTab) -> Text? { tab.stored(:local, "{storage_key}.unread") }
-
-fn saved_best_cloud(tab: BrowserTab) -> Int? {
-  json.decode<SavedGame>(tab.stored(:local, storage_key) else "").best_cloud
-}
-
-fn sulk(tab: BrowserTab) {
-  tab.click(css(".errand:last-child"))
-  roll(tab)
-}
 
 test "a first visit and a good save get no notice" {
   expect notices(open_tab("/")) == []
-  tab = open_text(save_text())
+  tab = open_save(save_text())
   expect notices(tab) == [] and panels(tab) == 3
   sulk(tab)
-  expect saved_best_cloud(tab) == 12 and put_aside(tab) is none
+  expect stored_game(tab).best_cloud == 12 and put_aside(tab) is none
 }
 
 test "a save with a bad fourth move keeps three, and says so until the game next saves" {
@@ -55,7 +39,7 @@ test "a save with a bad fourth move keeps three, and says so until the game next
     `{"errand":"juggling","throw":{"cherry":3}}`,
   )
   text = save_text(moves: "{three_moves},{fourth},{dentist}")
-  tab = open_text(text)
+  tab = open_save(text)
   expect notices(tab) == [three_kept] and panels(tab) == 3
   expect tab.texts(css(".blank")) == ["evening"] and tab.texts(css(".meter")) == ["Cloud: 101%"]
   expect faces_left(tab, :cherry) == [3, 4, 6] and faces_left(tab, :pear).size == 6
@@ -67,58 +51,62 @@ test "a save with a bad fourth move keeps three, and says so until the game next
   expect notices(tab) == [] and panels(tab) == 4
   tab.reload()
   expect notices(tab) == [] and panels(tab) == 4
-  expect saved_week(tab).number == 7 and saved_best_cloud(tab) == 12 and put_aside(tab) == text
+  expect saved_week(tab).number == 7
+    and stored_game(tab).best_cloud == 12
+    and put_aside(tab) == text
 }
 
 test "a negative smallest cloud is forgotten, and the turns are kept" {
-  tab = open_text(save_text(best_cloud: -4))
+  tab = open_save(save_text(best_cloud: -4))
   expect notices(tab) == [three_kept] and panels(tab) == 3
   sulk(tab)
-  expect saved_week(tab).turn() == 4 and saved_best_cloud(tab) is none
+  expect saved_week(tab).turn() == 4 and stored_game(tab).best_cloud is none
 }
 
 test "week 0 keeps only its smallest cloud, and text that can't be read keeps nothing" {
   (text, best_cloud) = each((save_text(week: 0), some(12)), (`{"week":7,"mov`, none), ("", none))
-  tab = open_text(text)
+  tab = open_save(text)
   expect notices(tab) == ["Your save was damaged. This is week 1, and no turn was kept."]
   expect panels(tab) == 0
   roll(tab)
   tab.reload()
   expect notices(tab) == [] and panels(tab) == 1 and put_aside(tab) == text
-  expect saved_week(tab).number == 1 and saved_best_cloud(tab) == best_cloud
+  expect saved_week(tab).number == 1 and stored_game(tab).best_cloud == best_cloud
 }
 
 const won_dentist = `{"errand":"dentist","throw":{"cherry":1,"pear":2,"plum":6}}`
 
 test "a move with a misspelled die isn't kept, and the page says so" {
   text = save_text(week: 1, moves: won_dentist.replace("plum", "plun"))
-  tab = open_text(text)
+  tab = open_save(text)
   expect notices(tab) == ["Your save was damaged. This is week 1, and no turn was kept."]
   expect tab.texts(css(".die .tag")) == ["Full", "Full", "Full"]
   expect tab.texts(css(".meter")) == ["Cloud: 100%"]
   roll(tab)
   expect saved_week(tab).diary.map(entry => entry.errand) == [:toast]
-  expect saved_best_cloud(tab) == 12 and put_aside(tab) == text
+  expect stored_game(tab).best_cloud == 12 and put_aside(tab) == text
 }
 
 test "a misspelled smallest cloud is forgotten, and the page says so" {
   text = save_text(week: 1, moves: won_dentist).replace("best_cloud", "best_clout")
-  tab = open_text(text)
+  tab = open_save(text)
   expect notices(tab) == ["Your save was damaged. This is week 1, and 1 turn was kept."]
   expect tab.texts(css("[data-status='went well']")) == ["Dentist"]
   expect tab.texts(css(".meter")) == ["Cloud: 94%"]
   sulk(tab)
-  expect saved_week(tab).turn() == 2 and saved_best_cloud(tab) is none and put_aside(tab) == text
+  expect saved_week(tab).turn() == 2
+    and stored_game(tab).best_cloud is none
+    and put_aside(tab) == text
 }
 
 test "a move with a name too many isn't kept, though it's good without it" {
   toast = `{"errand":"toast","throw":{"cherry":2},"note":"x"}`
   text = save_text(week: 1, moves: "{won_dentist},{toast}")
-  tab = open_text(text)
+  tab = open_save(text)
   expect notices(tab) == ["Your save was damaged. This is week 1, and 1 turn was kept."]
   expect panels(tab) == 1 and tab.texts(css(".meter")) == ["Cloud: 94%"]
 
-  mended = open_text(text.replace(`,"note":"x"`, ""))
+  mended = open_save(text.replace(`,"note":"x"`, ""))
   expect notices(mended) == [] and panels(mended) == 2
 }
 
@@ -134,8 +122,8 @@ fn damaged_at(text: Str, at: Int) -> Text? {
 test "wherever a save has a name that the game doesn't know, the page says so and rescues the rest" {
   set_time_limit(120s)
   moves: List<(Errand, Int, Int, Int)> = [(:dentist, 1, 2, 6), (:toast, 2, 0, 5), (:chess, 0, 3, 0)]
-  text = json.encode(SavedGame(week: week_after(moves), best_cloud: 12))
-  tab = open_text(text)
+  text = save_of(week_after(moves), best_cloud: 12)
+  tab = open_save(text)
   expect notices(tab) == [] and panels(tab) == 3
 
   for at in 0..text.size {
@@ -149,7 +137,7 @@ test "wherever a save has a name that the game doesn't know, the page says so an
     expect notices(tab).size == 1 and panels(tab) == turns
     sulk(tab)
     expect saved_week(tab).diary[..turns] == week_after(moves[..turns]).diary
-    expect saved_best_cloud(tab) == if is_past_moves { none } else { some(12) }
+    expect stored_game(tab).best_cloud == if is_past_moves { none } else { some(12) }
     expect saved_week(tab).turn() == turns + 1 and put_aside(tab) == spoiled
 
     // Otherwise the next text would be put aside under another key, so as not to replace this one.
@@ -158,7 +146,7 @@ test "wherever a save has a name that the game doesn't know, the page says so an
 }
 
 test "a dismissed notice leaves the keys working, and comes back if nothing has been saved" {
-  tab = open_text(damaged)
+  tab = open_save(damaged)
   tab.click("Dismiss")
   expect notices(tab) == [] and panels(tab) == 3
   tab.press("e")
@@ -171,10 +159,8 @@ test "a dismissed notice leaves the keys working, and comes back if nothing has 
 test "a rescued week can be started again, or lead to the next" {
   (turns, kept, control, number) =
     each((1, "1 turn was", "Start again", 1), (28, "28 turns were", "Start week 2", 2))
-  var week = Week(1)
-  idle(edit week, turns)
-  text = json.encode(SavedGame(week: week)).replace("]", ",null]")
-  tab = open_text(text)
+  text = damaged_save_of(week_at(1, turns))
+  tab = open_save(text)
   expect notices(tab) == ["Your save was damaged. This is week 1, and {kept} kept."]
   tab.click(control)
   tab.click("Tear it out")
@@ -185,17 +171,17 @@ test "a rescued week can be started again, or lead to the next" {
 
 test "a rescued week goes on when the browser has no room, and is saved once it has" {
   (text, turns) = each((copy damaged, 3), (`{"week":7,"mov`, 0))
-  tab = open_text(text)
+  tab = open_save(text)
   tab.set_storage_full(true)
   for _ in 0..2 { sulk(tab) }
-  expect panels(tab) == turns + 2 and tab.stored(:local, storage_key) == text
+  expect panels(tab) == turns + 2 and saved_text(tab) == text
   tab.set_storage_full(false)
   sulk(tab)
   expect saved_week(tab).turn() == turns + 3 and put_aside(tab) == text
 }
 
 test "two tabs that roll for one errand of a rescued week play it once, and both lose the notice" {
-  first = open_text(damaged)
+  first = open_save(damaged)
   second = open_tab("/")
   for tab in [first, second] {
     expect notices(tab) == [three_kept]
@@ -221,26 +207,26 @@ test "a save that's damaged while the page is open is rescued too, each time" {
 }
 
 test "a frozen tab doesn't save over damage until it has shown the notice" {
-  tab = open_text(each(save_text(), save_text(week: 2, moves: "")))
+  tab = open_save(each(save_text(), save_text(week: 2, moves: "")))
   tab.store(:local, storage_key, damaged, is_heard: false)
   sulk(tab)
-  expect notices(tab) == [three_kept] and tab.stored(:local, storage_key) == damaged
+  expect notices(tab) == [three_kept] and saved_text(tab) == damaged
   sulk(tab)
   expect saved_week(tab).number == 7 and saved_week(tab).turn() == 4
 }
 
 test "a frozen tab doesn't put its rescued week over a newer save" {
-  tab = open_text(damaged)
+  tab = open_save(damaged)
   newer = save_text(week: 8, moves: "")
   tab.store(:local, storage_key, newer, is_heard: false)
   sulk(tab)
-  expect tab.stored(:local, storage_key) == newer and notices(tab) == [] and panels(tab) == 0
+  expect saved_text(tab) == newer and notices(tab) == [] and panels(tab) == 0
 }
 
 test "in any window, scrolled or not, the notice is in sight and clear of the controls" {
   set_time_limit(120s)
   (width, height) = each((360, 640), (844, 390), (1280, 720))
-  tab = open_text(damaged)
+  tab = open_save(damaged)
   tab.resize(width, height)
   for control in ["h1", "#roll", "#errand-dentist"] {
     if control != "h1" { tab.focus(css(control)) }

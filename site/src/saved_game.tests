@@ -1,7 +1,7 @@
 import test_tabs { css, open_tab, wait }
 import ./dice { Color }
-import ./helpers { idle, tuesday_morning }
-import ./page_helpers { faces_left, open_week, roll, storage_key }
+import ./helpers { idle, tuesday_morning, week_at }
+import ./page_helpers { faces_left, open_save, open_week, pick_sulk, roll, stored_game, sulk }
 
 test "a week reads back as it was saved" {
   saved = SavedGame(week: tuesday_morning())
@@ -67,24 +67,20 @@ test "a reload in mid-air doesn't take back a roll" with test_tabs {
 
 test "a damaged save with nothing else to keep starts its week afresh, with no driest week"
     with test_tabs {
-  tab = open_tab("/")
   (damaged, number) = each(
     (`{"week":1,"moves":[{"err`, 1),
     (`{"week":-5,"moves":[]}`, 1),
     (`{"week":3,"moves":[],"best_cloud":-4}`, 3),
   )
-  tab.store(:local, storage_key, damaged)
-  tab.reload()
+  tab = open_save(damaged)
   roll(tab)
   expect faces_left(tab, :cherry).size == 5
   expect tab.texts(css(".so-far")) == ["in week {number}, the cloud has shrunk by 1%."]
-  expect json.decode<Record>(tab.stored(:local, storage_key) else "").best_cloud is none
+  expect stored_game(tab).best_cloud is none
 }
 
 test "the week with the largest number has an ending, and leads back to week 1" with test_tabs {
-  var week = Week(Int.max_value())
-  idle(edit week, 28)
-  tab = open_week(week)
+  tab = open_week(week_at(Int.max_value(), 28))
   tab.click("Start week 1")
   tab.click("Tear it out")
   roll(tab)
@@ -95,8 +91,7 @@ test "the game goes on when the browser has no room to save it" with test_tabs {
   tab = open_tab("/")
   tab.set_storage_full(true)
   for expected in [5, 4, 3, 2, 1, 6] {
-    tab.click(css(".errand:last-child"))
-    roll(tab)
+    sulk(tab)
     expect faces_left(tab, :cherry).size == expected
   }
 }
@@ -148,11 +143,9 @@ test "a roll that was chosen from an outdated week isn't played" {
 
 test "a tab with an errand picked shows the ending when another tab finishes the week"
     with test_tabs {
-  var week = Week(1)
-  idle(edit week, 27)
-  first = open_week(week)
+  first = open_week(week_at(1, 27))
   second = open_tab("/")
-  for tab in [first, second] { tab.click(css(".errand:last-child")) }
+  for tab in [first, second] { pick_sulk(tab) }
   roll(first)
   expect second.is_visible("Start week 2") and second.texts(css(".when")) == ["Sunday evening"]
 }

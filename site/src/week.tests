@@ -1,4 +1,4 @@
-import ./helpers { idle, potter }
+import ./helpers { potter, week_at }
 
 fn Week.on_offer(self) -> List<Errand> { Errand.all.filter(errand => @offers(errand)) }
 
@@ -23,8 +23,7 @@ test "an appointment gets one try, and the trifles come round in turn" {
 }
 
 test "an errand can be done on the turn that it's due, and is missed after that" {
-  var week = Week(1)
-  idle(edit week, 4)
+  var week = week_at(1, 4)
   expect week.offers(:dentist) and week.missed_by(:dentist) == []
   week.play(:chess, Throw { pear: 6 })
   expect week.diary[4].missed == [:dentist] and not week.offers(:dentist)
