@@ -1,7 +1,7 @@
 import test_tabs { css, open_tab, wait }
 import ./dice { Throw }
 import ./helpers { tuesday_morning, uneven_dice, week_at }
-import ./page_helpers { faces_left, open_week, roll, save_week, saved_week, sulk }
+import ./page_helpers { faces_left, open_week, overhang, roll, save_week, saved_week, sulk }
 import ./week { Entry, Week }
 
 with test_tabs
@@ -149,8 +149,7 @@ test "the page fits a phone, a tablet and a laptop, with Roll in view" {
   for (width, height) in [(360, 740), (820, 1100), (1280, 720)] {
     tab.resize(width, height)
     expect not tab.overflows_horizontally(css("html"))
-    button = tab.bounding_box(css("#roll"))
-    expect button.y + button.height <= F64(height)
+    expect overhang(tab, css("#roll"), width, height) <= 0.0
   }
 }
 

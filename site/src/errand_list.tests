@@ -1,9 +1,9 @@
-import test_tabs { BrowserTab, css, open_blank_tab, open_tab }
+import test_tabs { BrowserTab, css, open_tab }
 import ./helpers {
   drained_dice, fives_and_sixes, hopeless_interview, sour_dice, sure_interview, tuesday_morning,
   uneven_dice, week_after,
 }
-import ./page_helpers { open_week }
+import ./page_helpers { open_phone, open_week, overhang }
 
 with test_tabs
 
@@ -62,18 +62,13 @@ test "an errand that Tab reaches isn't hidden behind the dice" {
 }
 
 // Whether all of the target is in the window and clear of the dice, to within a pixel.
-fn is_in_sight(tab: BrowserTab, target: Str, window_height: Int) -> Bool {
-  box = tab.bounding_box(target)
-  box.y > -1.0
-    and box.y + box.height < F64(window_height + 1)
-    and not box.overlaps(tab.bounding_box(css(".throwing")))
+fn is_in_sight(tab: BrowserTab, target: Str, width: Int, height: Int) -> Bool {
+  overhang(tab, target, width, height) < 1.0
+    and not tab.bounding_box(target).overlaps(tab.bounding_box(css(".throwing")))
 }
 
 test "on a phone, a first visit shows a whole errand, the dice, Hint and Roll without scrolling" {
   set_time_limit(120s)
-  tab = open_blank_tab()
-  if each(true, false) { tab.add_touch_screen() }
-  tab.resize(390, 800)
   (address, number, has_room) = each(
     ("/", 1, true),
     ("/?week=seven", 1, true),
@@ -82,17 +77,15 @@ test "on a phone, a first visit shows a whole errand, the dice, Hint and Roll wi
     ("/?week=8", 8, false),
     ("/?week={Int.max_value()}", Int.max_value(), false),
   )
-  tab.set_storage_full(not has_room)
-  tab.visit(address)
+  tab = open_phone(address, is_touch: each(true, false), is_storage_full: not has_room)
   expect tab.texts(css(".this-turn")) == ["Week {number}, Monday morning"]
   expect tab.bounding_box(css("h1")).y >= 0.0 and not tab.overflows_horizontally(css("html"))
   for target in [".this-turn", ".errand:first-of-type"] {
-    expect is_in_sight(tab, css(target), 800)
+    expect is_in_sight(tab, css(target), 390, 800)
   }
 
   for target in ["#die-cherry", "#die-pear", "#die-plum", "#hint", "#roll"] {
-    box = tab.bounding_box(css(target))
-    expect box.y > 0.0 and box.y + box.height <= 800.0
+    expect overhang(tab, css(target), 390, 800) < 0.0
   }
 }
 
@@ -101,7 +94,7 @@ test "on a phone, the errand that a hint picks isn't hidden behind its sentence"
   tab = open_week(uneven_dice())
   tab.resize(width, height)
   tab.click("Hint")
-  expect is_in_sight(tab, css("#errand-fern"), height)
+  expect is_in_sight(tab, css("#errand-fern"), width, height)
 }
 
 // The dentist is due, so picking another errand adds a caution, which makes the dice's bar taller.
@@ -115,6 +108,6 @@ test "whichever key reaches an errand, in any window, it can be seen with its ch
   for errand in ["dentist", "interview", "bookcase", "speech", "fern", "ducks"] {
     tab.press(key)
     state = if key == "tab" { ":focus" } else { "[aria-pressed=true]" }
-    expect is_in_sight(tab, css("#errand-{errand}{state}"), height)
+    expect is_in_sight(tab, css("#errand-{errand}{state}"), width, height)
   }
 }

@@ -1,11 +1,12 @@
 // Hints, as the page gives them.
-import test_tabs { BrowserTab, css, open_blank_tab, open_tab, wait }
+import test_tabs { BrowserTab, css, open_tab, wait }
 import ./helpers {
   drained_dice, fives_and_sixes, hopeless_interview, idle, sour_dice, sure_interview, uneven_dice,
   week_after,
 }
 import ./page_helpers {
-  damaged_save_of, open_week, roll, save_of, saved_text, saved_week, storage_key,
+  damaged_save_of, open_phone, open_week, overhang, roll, save_of, saved_text, saved_week,
+  storage_key,
 }
 
 with test_tabs
@@ -149,12 +150,12 @@ test "a hint does nothing while the dice tumble" {
 }
 
 // Each has to be wholly in the window, and below any notices.
-fn shows_sentence_and_buttons(tab: BrowserTab, window_height: Int) -> Bool {
-  notices = if tab.count(css(".notice")) > 0 { tab.bounding_boxes(css(".notice")) } else { [] }
-  top = notices.map(notice => notice.y + notice.height).last() else 0.0
+fn shows_sentence_and_buttons(tab: BrowserTab, width: Int, height: Int) -> Bool {
+  above = if tab.count(css(".notice")) > 0 { tab.bounding_boxes(css(".notice")) } else { [] }
+  top = above.map(notice => notice.y + notice.height).last() else 0.0
   ["#hint-sentence", "#hint", "#roll"].all(target => {
     box = tab.bounding_box(css(target))
-    box.height > 10.0 and box.y >= top and box.y + box.height <= F64(window_height)
+    box.height > 10.0 and box.y >= top and overhang(tab, css(target), width, height) <= 0.0
   })
 }
 
@@ -179,7 +180,7 @@ test "in any window, wherever it's scrolled to, the sentence comes into view wit
     for distance in [-9000.0, 9000.0] {
       tab.scroll_by(css("html"), 0.0, distance)
       tab.press("h")
-      expect shows_sentence_and_buttons(tab, height)
+      expect shows_sentence_and_buttons(tab, width, height)
     }
   }
 }
@@ -188,14 +189,11 @@ test "on a phone that's held sideways, Hint leaves its sentence, Hint and Roll i
   set_time_limit(120s)
   (width, height, is_touch) =
     each((844, 390, true), (667, 375, true), (800, 360, true), (932, 430, true), (640, 400, false))
-  tab = open_blank_tab()
-  if is_touch { tab.add_touch_screen() }
-  tab.resize(width, height)
-  tab.visit("/")
+  tab = open_phone("/", width: width, height: height, is_touch: is_touch)
   button = tab.bounding_box(css("#roll"))
   tab.scroll_by(css("html"), 0.0, button.y + (button.height - F64(height)) / 2.0)
   if is_touch { tab.tap("Hint") } else { tab.click("Hint") }
-  expect shows_sentence_and_buttons(tab, height)
+  expect shows_sentence_and_buttons(tab, width, height)
   if is_touch { tab.tap(css("#roll")) } else { tab.click(css("#roll")) }
   expect saved_week(tab).diary.map(entry => entry.errand) == [:dentist]
 }

@@ -1,8 +1,8 @@
 import test_tabs { BrowserTab, css, open_tab, wait }
 import ./helpers { week_at }
 import ./page_helpers {
-  cut_off_save, open_save, open_week, panels, put_aside, roll, save_week, saved_text, saved_week,
-  storage_key, stored_game,
+  cut_off_save, notices, open_save, open_week, overhang, panels, put_aside, roll, save_week,
+  saved_text, saved_week, storage_key, stored_game,
 }
 import ./saved_game { SavedGame }
 import ./week { CloudSize }
@@ -189,8 +189,6 @@ test "a link doesn't save over a damaged save until the player has been told" {
 
 const broken_link = "That link is broken."
 
-fn notices(tab: BrowserTab) -> List<Text> { tab.texts(css("#top-notices p")) }
-
 test "a broken link opens week 1, and says so until the dice are rolled" {
   tab = open_tab("/?week=" + each("0", "-3", "7.5", "seven", "", "9223372036854775808"))
   wait(10m)
@@ -228,10 +226,9 @@ test "in any window, a broken link's notice is clear of a damaged save's, and of
     == ["Your save was damaged. This is week 1, and no turn was kept.", broken_link]
   for control in ["#roll", "#errand-dentist"] {
     tab.focus(css(control))
-    box = tab.bounding_box(css("#link-notice"))
-    expect box.y >= 0.0 and box.y + box.height <= F64(height)
+    expect overhang(tab, css("#link-notice"), width, height) <= 0.0
     for other in ["#damage-notice", control] {
-      expect not box.overlaps(tab.bounding_box(css(other)))
+      expect not tab.bounding_box(css("#link-notice")).overlaps(tab.bounding_box(css(other)))
     }
   }
 }

@@ -1,22 +1,13 @@
-import test_tabs { BrowserTab, css, open_blank_tab, open_tab, role, wait }
+import test_tabs { css, open_tab, role, wait }
 import ./helpers { week_at }
-import ./page_helpers { open_week, roll, save_week }
+import ./page_helpers { notices, open_phone, open_week, roll, save_week }
 
 with test_tabs
 
 const unsaved = "Your changes couldn't be saved on this device."
 
-fn open_phone_with_no_room(address: Str) -> BrowserTab {
-  tab = open_blank_tab()
-  tab.add_touch_screen()
-  tab.resize(390, 800)
-  tab.set_storage_full(true)
-  tab.visit(address)
-  tab
-}
-
 test "a phone with no room says that it couldn't save, clear of the dice, Hint and Roll" {
-  tab = open_phone_with_no_room("/?week=7")
+  tab = open_phone("/?week=7", is_storage_full: true)
   expect tab.has_text(role(:alert), unsaved)
   expect not tab.bounding_box(role(:alert)).overlaps(tab.bounding_box(css(".throwing")))
   tab.tap(css("#roll"))
@@ -30,7 +21,7 @@ test "the notice that a save failed goes when it's dismissed, or once a save wor
   tab = open_tab("/")
   tab.set_storage_full(true)
   roll(tab)
-  expect tab.texts(css("#top-notices p")) == [unsaved]
+  expect notices(tab) == [unsaved]
   if each(true, false) {
     tab.click("Dismiss")
   } else {
@@ -78,5 +69,5 @@ test "the notice that a save failed is at the top after a dialog too" {
   tab.set_storage_full(true)
   tab.visit("/?week=7")
   for control in ["Tear it out", "How to play", "Fine"] { tab.click(control) }
-  expect tab.count(role(:alert)) == 1 and tab.texts(css("#top-notices p")) == [unsaved]
+  expect tab.count(role(:alert)) == 1 and notices(tab) == [unsaved]
 }

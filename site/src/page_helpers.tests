@@ -1,5 +1,5 @@
 import json
-import test_tabs { BrowserTab, css, open_tab, wait }
+import test_tabs { BrowserTab, css, open_blank_tab, open_tab, wait }
 import ./dice { Color }
 import ./die { Face, all_faces }
 import ./saved_game { SavedGame }
@@ -28,6 +28,22 @@ pub fn open_save(text: Str) -> BrowserTab {
 // Opens the page partway through a week.
 pub fn open_week(week: Week, best_cloud: CloudSize? = none) -> BrowserTab {
   open_save(save_of(week, best_cloud: best_cloud))
+}
+
+// The device is set up before the page loads. Without `is_touch`, it's a small window with a mouse.
+pub fn open_phone(
+  address: Str,
+  width: Int = 390,
+  height: Int = 800,
+  is_touch: Bool = true,
+  is_storage_full: Bool = false,
+) -> BrowserTab {
+  tab = open_blank_tab()
+  if is_touch { tab.add_touch_screen() }
+  tab.resize(width, height)
+  tab.set_storage_full(is_storage_full)
+  tab.visit(address)
+  tab
 }
 
 // The page hears this as another tab's save.
@@ -65,3 +81,15 @@ pub fn faces_left(tab: BrowserTab, color: Color) -> List<Face> {
 
 // How many turns the diary has drawn.
 pub fn panels(tab: BrowserTab) -> Int { tab.count(css(".strip .drawn")) }
+
+// What each of the notices says, from the top down.
+pub fn notices(tab: BrowserTab) -> List<Text> { tab.texts(css("#top-notices p")) }
+
+// How many pixels the target sticks out of a window of this size, on its worst side. That's 0 if it
+// only touches an edge, and less if there's room all round.
+pub fn overhang(tab: BrowserTab, target: Str, width: Int, height: Int) -> F64 {
+  box = tab.bounding_box(target)
+  across = max(-box.x, box.x + box.width - F64(width))
+  down = max(-box.y, box.y + box.height - F64(height))
+  max(across, down)
+}

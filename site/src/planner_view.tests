@@ -1,8 +1,10 @@
-import test_tabs { BrowserTab, css, open_blank_tab, open_tab, role, wait }
+import test_tabs { BrowserTab, css, open_tab, role, wait }
 import ./dice { Throw }
 import ./die { all_faces }
 import ./helpers { idle, potter, tuesday_morning, week_at }
-import ./page_helpers { open_week, roll, save_week, saved_text, saved_week, sulk }
+import ./page_helpers {
+  open_phone, open_week, overhang, roll, save_week, saved_text, saved_week, sulk,
+}
 import ./week { Week }
 
 with test_tabs
@@ -140,23 +142,10 @@ test "three warnings that each name all the dice don't push the buttons down" {
   expect tab.bounding_box(css(".board")).y == top
 }
 
-fn open_touch_screen(width: Int, height: Int) -> BrowserTab {
-  tab = open_blank_tab()
-  tab.add_touch_screen()
-  tab.resize(width, height)
-  tab.visit("/?week=7")
-  tab
-}
-
 fn sentences(tab: BrowserTab) -> List<Text> { tab.texts(role(:tooltip)) }
 
-fn is_sentence_on_screen(tab: BrowserTab, width: Int, height: Int) -> Bool {
-  box = tab.bounding_box(role(:tooltip))
-  0.0 <= box.x <= F64(width) - box.width and 0.0 <= box.y <= F64(height) - box.height
-}
-
 test "a tap on a bar says what its errand needs, and picks and saves nothing" {
-  tab = open_touch_screen(390, 800)
+  tab = open_phone("/?week=7")
   before = saved_text(tab)
   tab.tap(css(".bar", text: "Cake"))
   expect sentences(tab)
@@ -164,7 +153,7 @@ test "a tap on a bar says what its errand needs, and picks and saves nothing" {
   tab.tap(css(".bar", text: "Speech"))
   expect sentences(tab)
     == ["Wedding speech, not open yet. Roll 12 or more, from Saturday morning to Sunday evening."]
-  expect is_sentence_on_screen(tab, 390, 800)
+  expect overhang(tab, role(:tooltip), 390, 800) <= 0.0
   expect tab.texts(css("#roll")) == ["Roll: Water the fern"]
   expect saved_text(tab) == before
 
@@ -175,7 +164,7 @@ test "a tap on a bar says what its errand needs, and picks and saves nothing" {
 test "in any window, a finger gets every sentence that a mouse does, wholly on screen" {
   set_time_limit(120s)
   (width, height) = each((320, 568), (844, 390), (1280, 800))
-  tab = open_touch_screen(width, height)
+  tab = open_phone("/?week=7", width: width, height: height)
   var week = tuesday_morning()
   week.play(:interview, Throw { cherry: 6, pear: 6, plum: 1 })
   week.play(:bookcase, Throw { pear: 1 })
@@ -190,7 +179,8 @@ test "in any window, a finger gets every sentence that a mouse does, wholly on s
     laptop.hover(bar)
     tab.tap(bar)
     wait(1s)
-    expect sentences(tab) == sentences(laptop) and is_sentence_on_screen(tab, width, height)
+    expect sentences(tab) == sentences(laptop)
+    expect overhang(tab, role(:tooltip), width, height) <= 0.0
     expect not tab.bounding_box(role(:tooltip)).overlaps(tab.bounding_box(css(".bars")))
 
     // The mouse's tooltip may lie over the next bar, and takes a moment to go.
@@ -203,7 +193,7 @@ test "in any window, a finger gets every sentence that a mouse does, wholly on s
 
 test "a tapped bar's sentence stays until the player taps elsewhere or scrolls" {
   set_time_limit(120s)
-  tab = open_touch_screen(390, 800)
+  tab = open_phone("/?week=7")
   for target in [css(".bar", text: "Cake"), css(".bar", text: "Cake"), role(:tooltip)] {
     tab.tap(target)
     wait(1m)

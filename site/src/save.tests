@@ -1,9 +1,9 @@
-import test_tabs { BrowserTab, css, open_tab, wait }
+import test_tabs { css, open_tab, wait }
 import ./errands { Errand }
 import ./helpers { week_after, week_at }
 import ./page_helpers {
-  damaged_save_of, faces_left, open_save, panels, put_aside, roll, save_of, saved_text, saved_week,
-  stored_game, sulk,
+  damaged_save_of, faces_left, notices, open_save, overhang, panels, put_aside, roll, save_of,
+  saved_text, saved_week, stored_game, sulk,
 }
 
 with test_tabs
@@ -21,8 +21,6 @@ fn save_text(week: Int = 7, moves: Str = three_moves, best_cloud: Int = 12) -> T
 }
 
 const damaged = save_text(moves: "{three_moves},{repeated_face},{dentist}")
-
-fn notices(tab: BrowserTab) -> List<Text> { tab.texts(css("#damage-notice p")) }
 
 test "a first visit and a good save get no notice" {
   expect notices(open_tab("/")) == []
@@ -134,7 +132,8 @@ test "wherever a save has a name that the game doesn't know, the page says so an
     // Each move ends with two braces. A name that's added at the very start spoils no move.
     turns = if at == 0 { 3 } else { before.split_text("}}").list().size - 1 }
     tab.store(:local, storage_key, spoiled)
-    expect notices(tab).size == 1 and panels(tab) == turns
+    expect notices(tab).size == 1 and tab.has_text(css("#damage-notice"), "Your save was damaged.")
+    expect panels(tab) == turns
     sulk(tab)
     expect saved_week(tab).diary[..turns] == week_after(moves[..turns]).diary
     expect stored_game(tab).best_cloud == if is_past_moves { none } else { some(12) }
@@ -230,9 +229,8 @@ test "in any window, scrolled or not, the notice is in sight and clear of the co
   tab.resize(width, height)
   for control in ["h1", "#roll", "#errand-dentist"] {
     if control != "h1" { tab.focus(css(control)) }
-    box = tab.bounding_box(css("#damage-notice"))
-    expect box.y >= 0.0 and box.y + box.height <= F64(height)
-    expect not box.overlaps(tab.bounding_box(css(control)))
+    expect overhang(tab, css("#damage-notice"), width, height) <= 0.0
+    expect not tab.bounding_box(css("#damage-notice")).overlaps(tab.bounding_box(css(control)))
   }
 
   expect not tab.overflows_horizontally(css("html"))
