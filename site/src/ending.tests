@@ -1,6 +1,8 @@
+import random
 import test_tabs { BrowserTab, css, open_tab, wait }
 import ./dice { Color, Throw }
 import ./helpers { idle, tuesday_morning, week_at, week_of_trifles }
+import ./hint { hint_for }
 import ./page_helpers { faces_left, open_week, panels, roll, saved_week, sulk }
 
 with test_tabs
@@ -24,6 +26,36 @@ test "the ending sums up the week" {
   expect tab.texts(css(".ending dd")) == ["1 of 4", "0.4", "1 of 5", "14 of 18"]
   expect panels(tab) == 28 and tab.count(css(".epilogue")) == 1
   expect tab.count(css("#roll")) == 0
+}
+
+// Follows the hints through the first week, with other luck each time, until it ends with this
+// cloud.
+fn week_ending_with(cloud: Int) -> Week {
+  var rng = random.new(1)
+  for _ in 0..1000 {
+    var week = Week(1)
+    while not week.is_over() {
+      (errand, hand) =
+        hint_for(week).map(it => (it.errand, it.hand)) else (week.pastimes()[0], Color.all)
+      week.play(errand, rng.choice(week.dice.throws(hand)) else panic("no throw"))
+    }
+
+    if week.cloud() == cloud { return week }
+  }
+
+  panic("no week ended with this cloud")
+}
+
+test "the verdict changes after 35% and after 65%, which is the last that the sulker cheers" {
+  (cloud, title, pose) = each(
+    (35, "Sunny intervals", "won"),
+    (36, "Scattered showers", "won"),
+    (65, "Scattered showers", "won"),
+    (66, "Persistent drizzle", "pending"),
+  )
+  tab = open_week(week_ending_with(cloud))
+  expect tab.texts(css(".meter")) == ["Cloud: {cloud}%"] and tab.texts(css("#verdict")) == [title]
+  expect tab.attribute(css(".epilogue .sulker"), "data-outcome") == pose
 }
 
 fn listed_fates(tab: BrowserTab) -> List<Text> {

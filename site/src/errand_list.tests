@@ -1,4 +1,4 @@
-import test_tabs { BrowserTab, css, open_tab }
+import test_tabs { BrowserTab, css, open_tab, role, wait }
 import ./helpers {
   drained_dice, fives_and_sixes, hopeless_interview, sour_dice, sure_interview, tuesday_morning,
   uneven_dice, week_after,
@@ -12,6 +12,13 @@ const ready = "Ready: draining won't help"
 // An errand's chance with the dice in the hand, and what it says about draining.
 fn outlook(tab: BrowserTab, errand: Str) -> List<Text> {
   tab.texts(css("#errand-{errand} .chance")) + tab.texts(css("#errand-{errand} .outlook"))
+}
+
+test "an appointment's turns left have its deadline as a tooltip" {
+  tab = open_tab("/")
+  tab.hover(css("#errand-interview .tag", text: "7 turns left"))
+  wait(1s)
+  expect tab.texts(role(:tooltip)) == ["Due Tuesday afternoon"]
 }
 
 test "an appointment says whether draining would help, whichever dice are picked" {

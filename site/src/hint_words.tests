@@ -5,18 +5,13 @@ import ./helpers {
   week_after,
 }
 import ./page_helpers {
-  damaged_save_of, open_phone, open_week, overhang, roll, save_of, saved_text, saved_week,
-  storage_key,
+  damaged_save_of, open_phone, open_save, open_week, overhang, picks, roll, save_of, saved_text,
+  saved_week, storage_key,
 }
 
 with test_tabs
 
 fn sentence(tab: BrowserTab) -> Text { tab.texts(css("#hint-sentence")).join("") }
-
-// The errand that's picked, and then the dice.
-fn picks(tab: BrowserTab) -> List<Text> {
-  tab.texts(css(".errand[aria-pressed=true] .title, .die[aria-pressed=true] strong"))
-}
 
 fn hinted(week: Week) -> BrowserTab {
   tab = open_week(week)
@@ -62,6 +57,18 @@ test "a hint to drain names the dice, and Roll then throws just those" {
   roll(tab)
   entry = saved_week(tab).diary[3]
   expect entry.errand == :fern and entry.throw.hand() == [:cherry, :plum] and sentence(tab) == ""
+}
+
+test "a hint to drain one die names both of those that can't refill in time" {
+  tab = open_save(
+    `{"week":1,"moves":[{"errand":"dentist","throw":{"cherry":6}},`
+      + `{"errand":"toast","throw":{"cherry":5}}]}`
+  )
+  tab.click("Hint")
+  expect picks(tab) == ["Lose at chess", "Cherry"]
+  expect sentence(tab)
+    == "Drain Cherry on “Lose at chess”, to use up low faces before "
+      + "“Job interview” (Pear and Plum can't refill in time)."
 }
 
 test "with nothing to drain, a hint picks one die and the better pastime" {

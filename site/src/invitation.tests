@@ -44,6 +44,7 @@ test "a week with no turn played gives way at once, and the smallest cloud is ke
   tab = open_week(Week(3), best_cloud: 40)
   tab.visit("/?week=7")
   expect this_turn(tab) == ["Week 7, Monday morning"] and not is_asking(tab)
+  expect not tab.is_focused(css("#roll"))
   play_trifles(tab, 28)
   expect tab.has_text(css(".outcome"), "Your driest week ended at 40%.")
   expect tab.is_visible("Start week 8")

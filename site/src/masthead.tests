@@ -1,6 +1,8 @@
 import test_tabs { css, open_tab, wait }
 import ./helpers { tuesday_morning, week_at }
-import ./page_helpers { faces_left, open_week, saved_week, stored_game, sulk }
+import ./page_helpers {
+  faces_left, notices, open_save, open_week, picks, roll, saved_week, stored_game, sulk,
+}
 import ./saved_game { SavedGame }
 import ./week { Week }
 
@@ -81,4 +83,19 @@ test "starting again doesn't tear out a week that another tab finished while it 
   first.click("Tear it out")
   expect saved_week(first).is_over() and first.is_visible("Start week 2")
   expect first.is_visible("Another tab has moved the week on, so its diary has been kept.")
+}
+
+test "starting again says what's lost, picks up every die, and leaves a broken link's notice" {
+  tab = open_save(`{"week":1,"moves":[{"errand":"toast","throw":{"pear":6}}]}`)
+  tab.visit("/?week=seven")
+  tab.click(css("#die-cherry"))
+  expect picks(tab) == ["Pear", "Plum"]
+  tab.click("Start again")
+  expect tab.is_visible("Start this week again?")
+  expect tab.is_visible("The dice refill, and this week's diary is torn out.")
+  tab.click("Tear it out")
+  expect picks(tab) == ["Make toast", "Cherry", "Pear", "Plum"]
+  expect notices(tab) == ["That link is broken."]
+  roll(tab)
+  expect notices(tab) == []
 }

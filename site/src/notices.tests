@@ -1,6 +1,6 @@
 import test_tabs { css, open_tab, role, wait }
 import ./helpers { week_at }
-import ./page_helpers { notices, open_phone, open_week, roll, save_week }
+import ./page_helpers { cut_off_save, notices, open_phone, open_save, open_week, roll, save_week }
 
 with test_tabs
 
@@ -31,6 +31,18 @@ test "the notice that a save failed goes when it's dismissed, or once a save wor
   }
 
   expect tab.count(role(:alert)) == 0
+}
+
+test "the notices about damage and a broken link outlast a hint, and each is dismissed alone" {
+  damage = "Your save was damaged. This is week 1, and no turn was kept."
+  link = "That link is broken."
+  tab = open_save(cut_off_save)
+  tab.visit("/?week=seven")
+  tab.click("Hint")
+  expect notices(tab) == [damage, link]
+  (dismissed, left) = each(("#damage-notice", link), ("#link-notice", damage))
+  tab.click(css("{dismissed} button"))
+  expect notices(tab) == [left]
 }
 
 test "the notice about another tab stays until it's dismissed, or play goes on" {

@@ -74,6 +74,11 @@ pub fn sulk(tab: BrowserTab) {
   roll(tab)
 }
 
+// The errand that's picked, and then the dice.
+pub fn picks(tab: BrowserTab) -> List<Text> {
+  tab.texts(css(".errand[aria-pressed=true] .title, .die[aria-pressed=true] strong"))
+}
+
 // The faces that are drawn as still being on a die.
 pub fn faces_left(tab: BrowserTab, color: Color) -> List<Face> {
   all_faces.filter(face => tab.count(css("#die-{color.name} .faces [aria-label='{face}']")) == 1)

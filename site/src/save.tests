@@ -72,6 +72,17 @@ test "week 0 keeps only its smallest cloud, and text that can't be read keeps no
   expect saved_week(tab).number == 1 and stored_game(tab).best_cloud == best_cloud
 }
 
+test "a second damaged text is put aside too, and doesn't replace the first" {
+  (first, second) = (`{"week":3,"mov`, `{"week":4,"mov`)
+  tab = open_save(first)
+  roll(tab)
+  tab.store(:local, storage_key, second)
+  tab.reload()
+  roll(tab)
+  expect tab.stored(:local, "use-up-the-bad-luck.unread") == first
+  expect tab.stored(:local, "use-up-the-bad-luck.unread.2") == second
+}
+
 const won_dentist = `{"errand":"dentist","throw":{"cherry":1,"pear":2,"plum":6}}`
 
 test "a move with a misspelled die isn't kept, and the page says so" {

@@ -12,6 +12,15 @@ test "the cloud starts at full size" {
   expect tab.count(css("#stage .rain")) == 8
 }
 
+test "the stage says what each kind of errand is for" {
+  tab = open_tab("/")
+  expect tab.texts(css(".briefing")) == ["Trifle: little to lose, so a good place for bad rolls."]
+  tab.click(css("#errand-chess"))
+  expect tab.texts(css(".briefing")) == ["Sulk: for once, you want to roll low."]
+  tab.click(css("#errand-interview"))
+  expect tab.texts(css(".briefing")) == ["Big deal: one try, by Tuesday afternoon at the latest."]
+}
+
 test "the stage shows the last roll until the next errand is picked" {
   var week = Week(1)
   week.play(:interview, Throw { cherry: 6, pear: 4, plum: 3 })

@@ -2,6 +2,7 @@
 // Links at addresses that a page test can't open.
 import assert from "node:assert/strict";
 import { withPhone } from "./support/chromium.mjs";
+import { storedSave } from "./support/saves.mjs";
 
 await withPhone({}, async (phone) => {
   const address = `http://guest:rain@${phone.host}/`;
@@ -19,7 +20,7 @@ await withPhone({}, async (phone) => {
   for (let turn = 1; turn < 28; turn++) {
     await phone.evaluate(`document.querySelector(".errand:last-child").click()`);
     await phone.tap("#roll");
-    await phone.expect(`JSON.parse(localStorage["use-up-the-bad-luck"]).moves.length`, turn + 1);
+    await phone.expect(`JSON.parse(${storedSave}).moves.length`, turn + 1);
     await phone.reload();
   }
 
@@ -50,7 +51,7 @@ await withPhone({}, async (phone) => {
     for (const [path, fragment] of [["/", ""], ["/index.html", "#diary"], ["//", "#a?week=3"]]) {
       for (const { query, save, answer, alert, turn } of outcomes) {
         const page = `http://${user}${phone.host}${path}`;
-        await phone.evaluate(save ? `localStorage["use-up-the-bad-luck"] = '${save}'` : "localStorage.clear()");
+        await phone.evaluate(save ? `${storedSave} = '${save}'` : "localStorage.clear()");
         await phone.visit(page + query + fragment);
         if (answer) await phone.press(answer);
         await phone.expect("document.URL", page + fragment);

@@ -2,6 +2,7 @@
 // Whatever the page is saying, in any window and however far it's scrolled, Hint and Roll are on top.
 import assert from "node:assert/strict";
 import { withPhone } from "./support/chromium.mjs";
+import { damagedSaveOf, saveOf, storedSave } from "./support/saves.mjs";
 
 const windows = [[320, 568], [390, 800], [667, 375], [844, 390], [768, 1024], [1280, 500], [1280, 720]];
 
@@ -25,20 +26,11 @@ function findCovers() {
   return [...covers];
 }
 
-// Plum's faces in order, on the trifles of week 1.
-const trifles = "toast crossword fern jar tea egg socks".split(" ");
-const saveOf = (turns) => JSON.stringify({
-  week: 1,
-  moves: Array.from({ length: turns }, (_, turn) => (
-    { errand: trifles[turn % trifles.length], throw: { plum: turn % 6 + 1 } }
-  )),
-});
-
-const damaged = saveOf(20).replace("]", ",null]");
+const damaged = damagedSaveOf(20);
 const faults = [];
 
 await withPhone({}, async (phone) => {
-  const store = (text) => phone.evaluate(`localStorage["use-up-the-bad-luck"] = \`${text}\``);
+  const store = (text) => phone.evaluate(`${storedSave} = \`${text}\``);
   const visit = (query) => phone.visit(`http://${phone.host}/${query}`);
 
   // What the page can say, and how to make it say that. With a long diary, Roll can scroll to the top.
