@@ -4,8 +4,8 @@ import ./dice { Color, Throw }
 import ./errands { Errand }
 import ./hint { hint_for }
 import ./hint_words { explain }
-import ./invitation
 import ./luck { Luck }
+import ./notice_board
 import ./save
 import ./week { Week, WeekNumber }
 
@@ -30,11 +30,6 @@ pub live errand: Errand? = if @choice is none and @week.turn() == 0 {
 
 // What the last hint said, until the pick or the turn changes.
 pub var hint_sentence: Text? = none
-
-// Whether the page says that a diary wasn't torn out, because another tab had moved the week on.
-pub var shows_outdated_notice = false
-
-pub fn dismiss_outdated_notice() { @shows_outdated_notice = false }
 
 pub live can_roll = @errand is not none and not @hand.is_empty() and @tumble is none
 
@@ -83,8 +78,7 @@ pub action roll() {
   chosen = @errand else return
   if @hand.is_empty() { return }
   @hint_sentence = none
-  dismiss_outdated_notice()
-  invitation.dismiss_notice()
+  notice_board.clear_for(:roll)
   before = copy @week
   cup = Cup(before.dice, @hand)
 
@@ -124,11 +118,11 @@ pub fn start_linked_week(seen: Week, number: WeekNumber) -> Bool {
   is_started
 }
 
-fn say_outdated() { @shows_outdated_notice = true }
+fn say_outdated() { notice_board.post(:diary_kept) }
 
 fn begin_week() {
   @hand = Color.all
   forget_choice()
-  dismiss_outdated_notice()
+  notice_board.clear_for(:new_week)
   Window.focus("roll")
 }

@@ -3,18 +3,14 @@ import browser
 import widgets/dialog
 import ./game
 import ./link { read_link }
+import ./notice_board
 import ./save
 import ./week { Week, WeekNumber }
-
-// Whether the page says that the link was broken.
-pub var shows_notice = false
-
-pub fn dismiss_notice() { @shows_notice = false }
 
 pub fn follow_link() {
   match read_link(Window.address()) {
     :absent => return
-    :broken => @shows_notice = true
+    :broken => notice_board.post(:broken_link)
     :week(number) => await offer_week(number)
   }
 
@@ -26,16 +22,17 @@ pub fn follow_link() {
 
 fn offer_week(number: WeekNumber) {
   seen = copy save.current.week
+  was_damaged = save.rescued_text is not none
 
   // Saving takes down the notice about a damaged save, which the player hasn't had time to read.
-  if seen.diary.is_empty() and not save.shows_notice {
+  if seen.diary.is_empty() and not was_damaged {
     _ = game.start_linked_week(seen, number)
     return
   }
 
   is_sure = await dialog.confirm(
     "Play week {number}?",
-    detail: what_is_lost(seen, save.shows_notice),
+    detail: what_is_lost(seen, was_damaged),
     accept: if seen.diary.is_empty() { "Play it" } else { "Tear it out" },
     decline: "Keep my week",
     is_destructive: true,

@@ -2,14 +2,13 @@
 import browser
 import icons { Icon }
 import notices
-import ./game
-import ./invitation
+import ./notice_board { dismiss, shows }
 import ./save
 
 pub view Notices() {
   // A reload puts the page back where it was, which may leave Roll on top of the notice.
   task show_damage {
-    run while save.shows_notice
+    run while shows(:damaged_save)
 
     if document.ready_state != :complete { await Window.wait_for(["load"]) }
     _ = await Window.next_frame()
@@ -17,22 +16,22 @@ pub view Notices() {
   }
 
   <div id="top-notices">
-    if save.shows_notice {
+    if shows(:damaged_save) {
       week = save.current.week
-      <Notice id="damage-notice" on.dismiss={save.dismiss_notice()}>
+      <Notice id="damage-notice" on.dismiss={dismiss(:damaged_save)}>
         <p role="alert">
           <b>"Your save was damaged. "</b>
           "This is week {week.number}, and {turns_kept(week.turn())}."
         </p>
       </Notice>
     }
-    if invitation.shows_notice {
-      <Notice id="link-notice" on.dismiss={invitation.dismiss_notice()}>
+    if shows(:broken_link) {
+      <Notice id="link-notice" on.dismiss={dismiss(:broken_link)}>
         <p role="alert"><b>"That link is broken."</b></p>
       </Notice>
     }
-    if game.shows_outdated_notice {
-      <Notice id="outdated-notice" on.dismiss={game.dismiss_outdated_notice()}>
+    if shows(:diary_kept) {
+      <Notice id="outdated-notice" on.dismiss={dismiss(:diary_kept)}>
         <p role="alert">"Another tab has moved the week on, so its diary has been kept."</p>
       </Notice>
     }

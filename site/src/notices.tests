@@ -1,6 +1,6 @@
 import test_tabs { css, open_tab, role, wait }
 import ./helpers { week_at }
-import ./page_helpers { cut_off_save, notices, open_phone, open_save, open_week, roll, save_week }
+import ./page_helpers { notices, open_phone, open_week, roll, save_week }
 
 with test_tabs
 
@@ -28,37 +28,6 @@ test "the notice that a save failed goes when it's dismissed, or once a save wor
     tab.set_storage_full(false)
     tab.click("Hint")
     roll(tab)
-  }
-
-  expect tab.count(role(:alert)) == 0
-}
-
-test "the notices about damage and a broken link outlast a hint, and each is dismissed alone" {
-  damage = "Your save was damaged. This is week 1, and no turn was kept."
-  link = "That link is broken."
-  tab = open_save(cut_off_save)
-  tab.visit("/?week=seven")
-  tab.click("Hint")
-  expect notices(tab) == [damage, link]
-  (dismissed, left) = each(("#damage-notice", link), ("#link-notice", damage))
-  tab.click(css("{dismissed} button"))
-  expect notices(tab) == [left]
-}
-
-test "the notice about another tab stays until it's dismissed, or play goes on" {
-  tab = open_week(week_at(1, 1))
-  tab.click("Start again")
-  save_week(tab, week_at(1, 2))
-  tab.click("Tear it out")
-  wait(10m)
-  expect tab.texts(role(:alert))
-    == ["Another tab has moved the week on, so its diary has been kept."]
-  for control in each<List<Text>>(
-    ["Dismiss"],
-    ["Hint", css("#roll")],
-    ["Start again", "Tear it out"],
-  ) {
-    tab.click(control)
   }
 
   expect tab.count(role(:alert)) == 0

@@ -20,19 +20,11 @@ var damaged_text: Text? = read_damaged_text()
 // The damaged text can outlast a save, if the browser has no room.
 var has_saved_since_damage = false
 
-// What's left of a damaged save. It stands in for the slot's value until the game next saves.
-live rescued: SavedGame? = if @has_saved_since_damage {
-  none
-} else {
-  @damaged_text.map(text => rescue(text))
-}
+// What's left of this text stands in for the slot's value, until the game next saves.
+pub live rescued_text: Text? = if @has_saved_since_damage { none } else { @damaged_text }
+live rescued: SavedGame? = @rescued_text.map(text => rescue(text))
 
 pub live current = @rescued else @store.value
-
-var is_notice_dismissed = false
-pub live shows_notice = @rescued is not none and not @is_notice_dismissed
-
-pub fn dismiss_notice() { @is_notice_dismissed = true }
 
 // Returns false, and changes nothing, unless the saved week is the one that the player has `seen`.
 pub fn apply(seen: Week, change: Change) -> Bool {
@@ -75,7 +67,6 @@ fn look_for_new_damage() -> Bool {
   if text is none { return false }
 
   @has_saved_since_damage = false
-  @is_notice_dismissed = false
   game.forget_choice()
   true
 }

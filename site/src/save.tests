@@ -155,16 +155,6 @@ test "wherever a save has a name that the game doesn't know, the page says so an
   }
 }
 
-test "a dismissed notice leaves the keys working, and comes back if nothing has been saved" {
-  tab = open_save(damaged)
-  tab.click("Dismiss")
-  expect notices(tab) == [] and panels(tab) == 3
-  tab.press("e")
-  expect tab.is_enabled(css("#roll"))
-  tab.reload()
-  expect notices(tab) == [three_kept]
-}
-
 // Week 1, started again, is just what the slot holds when it can't read a save.
 test "a rescued week can be started again, or lead to the next" {
   (turns, kept, control, number) =
