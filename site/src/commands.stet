@@ -2,6 +2,8 @@
 import widgets/shortcuts { Command }
 import ./dice { Color }
 import ./game
+import ./pick
+import ./turn
 
 pub type Action = next_errand | toggle(Color) | hint | roll
 
@@ -18,16 +20,16 @@ pub fn run(wanted: Action) {
   if game.week.is_over() { return }
   match wanted {
     :next_errand => choose_next_errand()
-    :toggle(color) => game.toggle(color)
-    :hint => game.give_hint()
-    :roll => game.roll()
+    :toggle(color) => pick.toggle(color)
+    :hint => pick.give_hint()
+    :roll => turn.play()
   }
 }
 
 fn choose_next_errand() {
   errands = game.week.open_appointments().map(it => it.errand) + game.week.pastimes()
-  current = errands.find_where(errand => game.errand == errand) else -1
+  current = errands.find_where(errand => pick.errand == errand) else -1
   next = errands[(current + 1) % errands.size]
-  game.choose(next)
+  pick.choose(next)
   if game.tumble is none { Window.scroll_into_view("errand-{next.name}") }
 }

@@ -4,6 +4,7 @@ import ./dice { Color }
 import ./die { Die, Flavor, all_faces }
 import ./die_face { DieFace }
 import ./game
+import ./pick
 
 pub view DiceTray() {
   <section class="tray" aria-labelledby="dice-title">
@@ -22,7 +23,7 @@ table flavor_text(flavor: Flavor) -> Str {
 }
 
 view DieTile(color: Color, die: Die) {
-  live is_held = game.hand.has(color)
+  live is_held = pick.hand.has(color)
   live flavor = die.flavor()
   live is_refilled = die.is_full() and game.week.diary.last()?.throw.face(color) is not none
 
@@ -31,7 +32,7 @@ view DieTile(color: Color, die: Die) {
     class="plain tile die"
     data-die={color.name}
     aria-pressed={@is_held}
-    on.click={game.toggle(color)}
+    on.click={pick.toggle(color)}
   >
     <span class="tick">
       if @is_held { <Icon name={icons.check}/> }

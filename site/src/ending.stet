@@ -1,10 +1,10 @@
 // What takes the place of the errands and the dice on Sunday night.
 import browser
 import icons { Icon }
-import widgets/dialog
 import widgets/toasts
 import ./calendar { day_names, turns_a_day, turns_a_week }
 import ./game
+import ./new_week { ask_to_move_on }
 import ./report {
   Share, appointments_won, expected_big_deals, fates, low_faces_wasted, postcard, verdict,
 }
@@ -12,18 +12,6 @@ import ./week { Week, starting_cloud }
 import ./words { shrinkage }
 
 pub view Ending(week: Week) {
-  fn ask_to_move_on() {
-    seen = copy week
-    is_sure = await dialog.confirm(
-      "Start week {seen.next_number()}?",
-      detail: "This week's diary is torn out to make room, so read it first.",
-      accept: "Tear it out",
-      decline: "Not yet",
-      is_destructive: true,
-    )
-    if is_sure { game.start_next_week(seen) }
-  }
-
   action copy_postcard() {
     skip if running
 
@@ -56,7 +44,7 @@ pub view Ending(week: Week) {
       <Tally label="1s, 2s and 3s safely wasted" share={low_faces_wasted(week)}/>
     </dl>
     <div class="row">
-      <button class="plain tile next" on.click={await ask_to_move_on()}>
+      <button class="plain tile next" on.click={await ask_to_move_on(week)}>
         "Start week {week.next_number()}"<Icon name={icons.arrow_right}/>
       </button>
       <button class="plain tile" on.click={copy_postcard()}>

@@ -5,6 +5,7 @@ import ./calendar { Turn, turn_name }
 import ./dice { Color }
 import ./errands { Errand }
 import ./game
+import ./pick
 import ./planner
 import ./words { goal_text }
 
@@ -31,8 +32,8 @@ view ErrandTile(errand: Errand, due: Turn?) {
     id="errand-{errand.name}"
     class="plain tile errand"
     class.big={errand.kind == :big}
-    aria-pressed={game.errand == errand}
-    on.click={game.choose(errand)}
+    aria-pressed={pick.errand == errand}
+    on.click={pick.choose(errand)}
   >
     <svg class="comic thumbnail" viewBox="-95 -178 190 190" aria-hidden="true">
       <Prop errand={errand} outcome={:pending}/>
@@ -84,9 +85,9 @@ view Outlook(errand: Errand) {
 view Chance(errand: Errand, shows_all_three: Bool) {
   <span class="odds">
     <strong class="chance">
-      if game.hand.is_empty() { "–" } else { "{game.week.odds(errand, game.hand).percent()}%" }
+      if pick.hand.is_empty() { "–" } else { "{game.week.odds(errand, pick.hand).percent()}%" }
     </strong>
-    if shows_all_three and game.hand.size < 3 {
+    if shows_all_three and pick.hand.size < 3 {
       <span class="all-three">"all 3: {game.week.odds(errand, Color.all).percent()}%"</span>
     }
   </span>

@@ -5,7 +5,7 @@ import ./page_helpers {
   saved_text, saved_week, storage_key, stored_game,
 }
 import ./saved_game { SavedGame }
-import ./week { CloudSize }
+import ./week { CloudSize, Week }
 
 with test_tabs
 

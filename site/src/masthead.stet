@@ -7,21 +7,10 @@ import ./commands { commands }
 import ./die { all_faces }
 import ./die_face { DieFace }
 import ./game
+import ./new_week { ask_to_restart }
 
 pub view Masthead() {
   var shows_help = false
-
-  fn ask_to_restart() {
-    seen = copy game.week
-    is_sure = await dialog.confirm(
-      "Start this week again?",
-      detail: "The dice refill, and this week's diary is torn out.",
-      accept: "Tear it out",
-      decline: "Keep going",
-      is_destructive: true,
-    )
-    if is_sure { game.restart_week(seen) }
-  }
 
   <header>
     <h1 id="title"><Lettering/></h1>
@@ -36,7 +25,7 @@ pub view Masthead() {
         <button
           class="ghost"
           disabled={game.week.turn() == 0 or game.tumble is not none}
-          on.click={await ask_to_restart()}
+          on.click={await ask_to_restart(game.week)}
         >
           <Icon name={icons.rotate_ccw}/>"Start again"
         </button>

@@ -3,6 +3,8 @@ import icons { Icon }
 import ./errands { Errand }
 import ./game
 import ./odds { Goal, highest_total, spread }
+import ./pick
+import ./turn
 import ./words { goal_text }
 
 pub view Roller() {
@@ -13,28 +15,28 @@ pub view Roller() {
         id="hint"
         class="plain tile"
         aria-disabled={game.tumble is not none}
-        on.click={game.give_hint()}
+        on.click={pick.give_hint()}
       >
         <Icon name={icons.lightbulb}/>"Hint"
       </button>
-      <button id="roll" class="plain tile" aria-disabled={not game.can_roll} on.click={game.roll()}>
-        match game.errand {
+      <button id="roll" class="plain tile" aria-disabled={not turn.can_play} on.click={turn.play()}>
+        match pick.errand {
           _ if game.tumble is not none => "Rolling…"
           none => "Pick an errand"
-          some(_) if game.hand.is_empty() => "Pick at least one die"
+          some(_) if pick.hand.is_empty() => "Pick at least one die"
           some(errand) => "Roll: {errand.title}"
         }
       </button>
     </div>
-    <p id="hint-sentence" class.given={game.hint_sentence is not none} role="status">
-      {game.hint_sentence else ""}
+    <p id="hint-sentence" class.given={pick.hint_sentence is not none} role="status">
+      {pick.hint_sentence else ""}
     </p>
-    if game.errand is some(errand) and not game.hand.is_empty() { <Forecast errand={errand}/> }
+    if pick.errand is some(errand) and not pick.hand.is_empty() { <Forecast errand={errand}/> }
   </section>
 }
 
 view Forecast(errand: Errand) {
-  live odds = game.week.odds(errand, game.hand)
+  live odds = game.week.odds(errand, pick.hand)
 
   for missed in game.week.missed_by(errand) {
     <p class="caution">
@@ -56,7 +58,7 @@ const tallest_bar = 44
 
 // A bar for each total that the hand can make. The colored ones meet the goal.
 view Spread(goal: Goal) {
-  live counts = spread(game.week.dice, game.hand)
+  live counts = spread(game.week.dice, pick.hand)
   live most = @counts.max() else 1
 
   <svg

@@ -1,6 +1,5 @@
 // The game in the browser's storage. Every change to it goes through `apply`.
 import storage
-import ./game
 import ./rescue { rescue }
 import ./saved_game { Change, SavedGame, read_save }
 import ./week { Week }
@@ -8,10 +7,17 @@ import ./week { Week }
 const storage_key = "use-up-the-bad-luck"
 const new_game = SavedGame()
 
+// How often the game has changed by something other than `apply`, such as another tab or damage.
+pub var outside_changes = 0
+
 // The slot refuses damaged text, and puts it aside when it next saves. It doesn't say when such
 // text arrives, so that's watched for separately.
-live store =
-  storage.slot(storage_key, new_game, from_text: read_save, on.outside_change: game.forget_choice())
+live store = storage.slot(
+  storage_key,
+  new_game,
+  from_text: read_save,
+  on.outside_change: @outside_changes += 1,
+)
 
 live other_tabs = storage.watch(storage_key, on.outside_change: _ = look_for_new_damage())
 
@@ -67,6 +73,6 @@ fn look_for_new_damage() -> Bool {
   if text is none { return false }
 
   @has_saved_since_damage = false
-  game.forget_choice()
+  @outside_changes += 1
   true
 }

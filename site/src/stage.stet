@@ -3,13 +3,14 @@ import ./calendar { turn_name }
 import ./errands { Errand }
 import ./frame { Frame, PastFrame, ThrownDice }
 import ./game
+import ./pick
 import ./week { Week, starting_cloud }
 
 pub view Stage() {
   live turn = game.week.turn()
 
   <section id="stage" class="stage" aria-label="Now" aria-live="polite">
-    if game.errand is some(errand) {
+    if pick.errand is some(errand) {
       <p class="when">{turn_name(@turn)}</p>
       <Frame errand={errand} turn={@turn} outcome={:pending} cloud={game.week.cloud()}>
         <p class="briefing">{briefing(game.week, errand)}</p>
