@@ -19,30 +19,39 @@ live store = storage.slot(
   on.outside_change: @outside_changes += 1,
 )
 
-live other_tabs = storage.watch(storage_key, on.outside_change: _ = look_for_new_damage())
+live other_tabs = storage.watch(storage_key, on.outside_change: _ = update_damage())
 
-var damaged_text: Text? = read_damaged_text()
+// Damaged text is `rescued` as soon as it's found, and what's left of it then stands in for the
+// slot's value. The game's next save ends that. If the browser has no room for the save, the text
+// stays in storage, and is `superseded` so that it isn't rescued again.
+type Damage = absent | rescued(Text) | superseded(Text)
 
-// The damaged text can outlast a save, if the browser has no room.
-var has_saved_since_damage = false
+fn damage_of(damaged_text: Text?) -> Damage { :rescued(damaged_text else return :absent) }
 
-// What's left of this text stands in for the slot's value, until the game next saves.
-pub live rescued_text: Text? = if @has_saved_since_damage { none } else { @damaged_text }
-live rescued: SavedGame? = @rescued_text.map(text => rescue(text))
+fn Damage.text(self) -> Text? {
+  if self is :rescued(text) | :superseded(text) { text } else { none }
+}
 
-pub live current = @rescued else @store.value
+var damage = damage_of(read_damaged_text())
+
+pub live rescued_text: Text? = if @damage is :rescued(text) { text } else { none }
+pub live current = if @damage is :rescued(text) { rescue(text) } else { @store.value }
 
 // Returns false, and changes nothing, unless the saved week is the one that the player has `seen`.
 pub fn apply(seen: Week, change: Change) -> Bool {
-  if look_for_new_damage() { return false }
-  if @rescued is some(rescued) {
-    if rescued.week != seen { return false }
+  // A frozen tab may not have heard of the damage, and has to tell the player before it saves.
+  if update_damage() == :new_damage { return false }
+  if @damage is :rescued(text) {
+    if @current.week != seen { return false }
     store_rescue()
-    @has_saved_since_damage = true
+    @damage = :superseded(text)
   }
 
   is_changed = store_change(seen, change)
-  _ = look_for_new_damage()
+
+  // `other_tabs` doesn't hear this tab's saves. If this one replaced the damaged text, that has to
+  // be forgotten now, or the same damage would go unnoticed the next time.
+  _ = update_damage()
   is_changed
 }
 
@@ -65,14 +74,15 @@ fn read_damaged_text() -> Text? {
   if read_save(text) is none { text } else { none }
 }
 
-// Brings `damaged_text` up to date. Returns true if there's damage that the page hasn't shown yet.
-fn look_for_new_damage() -> Bool {
-  text = read_damaged_text()
-  if text == @damaged_text { return false }
-  @damaged_text = text
-  if text is none { return false }
+type Finding = new_damage | nothing_new
 
-  @has_saved_since_damage = false
+// Brings `damage` up to date with what's in storage.
+fn update_damage() -> Finding {
+  found = read_damaged_text()
+  if found == @damage.text() { return :nothing_new }
+  @damage = damage_of(found)
+  if found is none { return :nothing_new }
+
   @outside_changes += 1
-  true
+  :new_damage
 }
