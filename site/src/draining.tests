@@ -10,7 +10,7 @@ test "a die is worth draining if it has a low face, and time to refill" {
   expect not is_worth_draining(die_with([4, 5]), 27)
 }
 
-test "the drained chances are the owner's fractions" {
+test "a drained chance is an exact fraction, for full, uneven, nearly spent and sour dice" {
   expect is_exactly(drained_odds(:at_least(13), Dice {}, 6), 9, 16)
 
   uneven = dice_with([3, 4, 6], [1, 3, 4, 5, 6], [1, 2, 3])

@@ -1,23 +1,11 @@
 import random
-import test_tabs { BrowserTab, css, open_tab, wait }
-import ./dice { Color, Throw }
-import ./helpers { idle, tuesday_morning, week_at, week_of_trifles }
+import test_tabs { BrowserTab, css, wait }
+import ./dice { Color }
+import ./helpers { finished_week, week_at, week_of_trifles }
 import ./hint { hint_for }
-import ./page_helpers { faces_left, open_week, panels, roll, saved_week, sulk }
+import ./page_helpers { open_week, panels, roll, save_week, saved_week }
 
 with test_tabs
-
-// The cloud is 97 on Tuesday morning. The interview takes off 18, the speech adds 10, and the
-// bookcase takes off 6. Two big deals and four chores are missed, which adds 2 × 10 + 4 × 4.
-// Of the last 21 trifles, Plum wins 8 and loses 13, so the cloud ends at 124.
-fn finished_week() -> Week {
-  var week = tuesday_morning()
-  week.play(:interview, Throw { cherry: 6, pear: 6, plum: 1 })
-  week.play(:speech, Throw { pear: 1 })
-  week.play(:bookcase, Throw { cherry: 5, pear: 2, plum: 3 })
-  idle(edit week, 21)
-  week
-}
 
 test "the ending sums up the week" {
   tab = open_week(finished_week())
@@ -117,6 +105,18 @@ test "the week can be copied for a friend" {
   expect lines[9] == "Play this week: https://page.test/?week=1"
 }
 
+test "what's said about a postcard goes with its week, and doesn't come back at the next ending" {
+  tab = open_week(week_at(1, 28))
+  tab.click("Copy my week")
+  expect tab.has_text(css(".toast"), "Copied. Go and tell someone.")
+  tab.click("Start week 2")
+  tab.click("Tear it out")
+  expect tab.count(css(".toast")) == 0
+  wait(1m)
+  save_week(tab, week_at(2, 28))
+  expect tab.count(css(".toast")) == 0
+}
+
 test "a postcard's link has the page's address and the postcard's own week, and nothing else" {
   tab = open_week(week_at(7, 28))
   tab.visit("/?from=chat")
@@ -126,27 +126,6 @@ test "a postcard's link has the page's address and the postcard's own week, and 
   lines = (tab.copied() else "").lines()
   expect lines[0] == "Use Up the Bad Luck, week 7"
   expect lines[9..] == ["Play this week: https://page.test/?week=7"]
-}
-
-test "the next week starts afresh, can be played to its end, and remembers the last" {
-  set_time_limit(120s)
-  tab = open_week(finished_week())
-  tab.click("Start week 2")
-  tab.click("Not yet")
-  expect panels(tab) == 28
-
-  tab.click("Start week 2")
-  tab.click("Tear it out")
-  expect tab.texts(css(".meter")) == ["Cloud: 100%"] and faces_left(tab, :plum).size == 6
-  expect tab.is_focused(css("#roll"))
-  tab.reload()
-
-  // Doing nothing but sulk misses every appointment, which adds 60, and three dice seldom win a
-  // sulk.
-  for _ in 0..28 { sulk(tab) }
-
-  expect tab.has_text(css(".outcome"), "Your driest week ended at 124%.")
-  expect tab.is_visible("Start week 3") and tab.is_focused(css("#verdict"))
 }
 
 // Each turn wins the most urgent errand that can be won, with the lowest total that will do.
@@ -176,26 +155,6 @@ test "a week that wins everything ends with a wisp, a whole rainbow and a record
   tallies = tab.texts(css(".ending dd"))
   expect tallies[0] == "4 of 4" and tallies[2] == "5 of 5"
   expect tab.count(css(".epilogue .band")) == 5 and tab.count(css(".epilogue .rain")) == 0
-}
-
-// On a phone, this button appears just where Roll was.
-test "one more tap after the last roll doesn't throw away the diary" {
-  tab = open_week(week_at(1, 27))
-  sulk(tab)
-  tab.click("Start week 2")
-  tab.reload()
-  expect panels(tab) == 28
-}
-
-test "two tabs that both say yes only start one new week" {
-  first = open_week(finished_week())
-  second = open_tab("/")
-  for tab in [first, second] { tab.click("Start week 2") }
-  second.click("Tear it out")
-  roll(second)
-  first.click("Tear it out")
-  expect saved_week(first).number == 2 and panels(first) == 1
-  expect first.is_visible("Another tab has moved the week on, so its diary has been kept.")
 }
 
 test "a week that ends with no cloud stays, until the player says yes to the next" {

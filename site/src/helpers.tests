@@ -98,3 +98,15 @@ pub fn week_of_trifles() -> Week {
   while not week.is_over() { potter(edit week, [week.dice.throws(Color.all)[0]]) }
   week
 }
+
+// The cloud is 97 on Tuesday morning. The interview takes off 18, the speech adds 10, and the
+// bookcase takes off 6. Two big deals and four chores are missed, which adds 2 × 10 + 4 × 4.
+// Of the last 21 trifles, Plum wins 8 and loses 13, so the cloud ends at 124.
+pub fn finished_week() -> Week {
+  var week = tuesday_morning()
+  week.play(:interview, Throw { cherry: 6, pear: 6, plum: 1 })
+  week.play(:speech, Throw { pear: 1 })
+  week.play(:bookcase, Throw { cherry: 5, pear: 2, plum: 3 })
+  idle(edit week, 21)
+  week
+}

@@ -1,8 +1,8 @@
 import test_tabs { BrowserTab, css, open_tab, wait }
 import ./helpers { week_at }
 import ./page_helpers {
-  cut_off_save, notices, open_save, open_week, overhang, panels, put_aside, roll, save_week,
-  saved_text, saved_week, storage_key, stored_game,
+  cut_off_save, notices, open_save, open_week, panels, put_aside, roll, save_week, saved_text,
+  saved_week, stored_game,
 }
 import ./saved_game { SavedGame }
 import ./week { CloudSize, Week }
@@ -214,22 +214,4 @@ test "a broken link leaves the saved week as it was, and its notice can be dismi
   expect notices(tab) == [broken_link] and not is_asking(tab)
   tab.click("Dismiss")
   expect notices(tab) == [] and stored_game(tab) == SavedGame(week: week, best_cloud: 40)
-}
-
-test "in any window, a broken link's notice is clear of a damaged save's, and of the controls" {
-  set_time_limit(120s)
-  (width, height) = each((360, 640), (844, 390), (1280, 720))
-  tab = open_tab("/")
-  tab.resize(width, height)
-  tab.store(:local, storage_key, cut_off_save)
-  tab.visit("/?week=seven")
-  expect notices(tab)
-    == ["Your save was damaged. This is week 1, and no turn was kept.", broken_link]
-  for control in ["#roll", "#errand-dentist"] {
-    tab.focus(css(control))
-    expect overhang(tab, css("#link-notice"), width, height) <= 0.0
-    for other in ["#damage-notice", control] {
-      expect not tab.bounding_box(css("#link-notice")).overlaps(tab.bounding_box(css(other)))
-    }
-  }
 }

@@ -1,6 +1,9 @@
 import test_tabs { css, open_tab, role, wait }
 import ./helpers { week_at }
-import ./page_helpers { notices, open_phone, open_week, roll, save_week }
+import ./page_helpers {
+  cut_off_save, damaged_save_of, notices, open_phone, open_save, open_week, overhang, roll,
+  storage_key,
+}
 
 with test_tabs
 
@@ -33,22 +36,42 @@ test "the notice that a save failed goes when it's dismissed, or once a save wor
   expect tab.count(role(:alert)) == 0
 }
 
-test "what's said about a postcard goes with its week, and doesn't come back at the next ending" {
-  tab = open_week(week_at(1, 28))
-  tab.click("Copy my week")
-  expect tab.has_text(css(".toast"), "Copied. Go and tell someone.")
-  tab.click("Start week 2")
-  tab.click("Tear it out")
-  expect tab.count(css(".toast")) == 0
-  wait(1m)
-  save_week(tab, week_at(2, 28))
-  expect tab.count(css(".toast")) == 0
-}
-
 test "the notice that a save failed is at the top after a dialog too" {
   tab = open_week(week_at(1, 1))
   tab.set_storage_full(true)
   tab.visit("/?week=7")
   for control in ["Tear it out", "How to play", "Fine"] { tab.click(control) }
   expect tab.count(role(:alert)) == 1 and notices(tab) == [unsaved]
+}
+
+test "in any window, scrolled or not, the notice about damage is in sight and clear of the controls" {
+  set_time_limit(120s)
+  (width, height) = each((360, 640), (844, 390), (1280, 720))
+  tab = open_save(damaged_save_of(week_at(7, 3)))
+  tab.resize(width, height)
+  for control in ["h1", "#roll", "#errand-dentist"] {
+    if control != "h1" { tab.focus(css(control)) }
+    expect overhang(tab, css("#damage-notice"), width, height) <= 0.0
+    expect not tab.bounding_box(css("#damage-notice")).overlaps(tab.bounding_box(css(control)))
+  }
+
+  expect not tab.overflows_horizontally(css("html"))
+}
+
+test "in any window, a broken link's notice is clear of a damaged save's, and of the controls" {
+  set_time_limit(120s)
+  (width, height) = each((360, 640), (844, 390), (1280, 720))
+  tab = open_tab("/")
+  tab.resize(width, height)
+  tab.store(:local, storage_key, cut_off_save)
+  tab.visit("/?week=seven")
+  expect notices(tab)
+    == ["Your save was damaged. This is week 1, and no turn was kept.", "That link is broken."]
+  for control in ["#roll", "#errand-dentist"] {
+    tab.focus(css(control))
+    expect overhang(tab, css("#link-notice"), width, height) <= 0.0
+    for other in ["#damage-notice", control] {
+      expect not tab.bounding_box(css("#link-notice")).overlaps(tab.bounding_box(css(other)))
+    }
+  }
 }

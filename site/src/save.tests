@@ -1,12 +1,114 @@
-import test_tabs { css, open_tab, wait }
+import test_tabs { BrowserTab, css, open_tab, wait }
 import ./errands { Errand }
 import ./helpers { week_after, week_at }
 import ./page_helpers {
-  damaged_save_of, faces_left, notices, open_save, overhang, panels, put_aside, roll, save_of,
-  saved_text, saved_week, stored_game, sulk,
+  damaged_save_of, faces_left, notices, open_save, open_week, panels, pick_sulk, put_aside, roll,
+  save_of, saved_text, saved_week, stored_game, sulk,
 }
 
 with test_tabs
+
+// One tab
+
+test "a reload in mid-air doesn't take back a roll" {
+  tab = open_tab("/")
+  tab.click(css("#roll"))
+  tab.reload()
+  expect faces_left(tab, :cherry).size == 5
+}
+
+test "the game goes on when the browser has no room to save it" {
+  tab = open_tab("/")
+  tab.set_storage_full(true)
+  for expected in [5, 4, 3, 2, 1, 6] {
+    sulk(tab)
+    expect faces_left(tab, :cherry).size == expected
+  }
+}
+
+// Two tabs
+
+test "two tabs share one week, and an errand that one has done isn't left picked in the other" {
+  first = open_tab("/")
+  second = open_tab("/")
+  for tab in [first, second] { tab.click(css("#errand-interview")) }
+  roll(first)
+  expect second.is_disabled("Pick an errand")
+  second.click(css("#errand-toast"))
+  roll(second)
+  expect faces_left(first, :plum).size == 4
+    and faces_left(first, :plum) == faces_left(second, :plum)
+}
+
+test "two tabs that roll for the same errand at once only play it once" {
+  first = open_tab("/")
+  second = open_tab("/")
+  for tab in [first, second] { tab.click(css("#errand-interview")) }
+  first.click(css("#roll"))
+  second.press_in(css("#roll"), "enter")
+  wait(2s)
+  for tab in [first, second] {
+    expect tab.texts(css(".diary .caption b")) == ["Job interview."]
+  }
+}
+
+test "a tab with an errand picked shows the ending when another tab finishes the week" {
+  first = open_week(week_at(1, 27))
+  second = open_tab("/")
+  for tab in [first, second] { pick_sulk(tab) }
+  roll(first)
+  expect second.is_visible("Start week 2") and second.texts(css(".when")) == ["Sunday evening"]
+}
+
+// Each way in which the page changes the save.
+type Action = roll | restart | next_week | link
+
+// Opens week 2, and takes every step of the change but the last. Returns the control that's left.
+fn Action.begin(self) -> (BrowserTab, Text) {
+  tab = open_week(week_at(2, if self == :next_week { 28 } else { 9 }))
+  match self {
+    :roll => {
+      pick_sulk(tab)
+      (tab, css("#roll"))
+    }
+    :restart => {
+      tab.click("Start again")
+      (tab, "Tear it out")
+    }
+    :next_week => {
+      tab.click("Start week 3")
+      (tab, "Tear it out")
+    }
+    :link => {
+      tab.visit("/?week=7")
+      (tab, "Tear it out")
+    }
+  }
+}
+
+// A tab that's frozen doesn't hear of other tabs' saves.
+test "no control changes a week that the player wasn't looking at" {
+  set_time_limit(120s)
+  (tab, control) = each(Action.all).begin()
+  (number, turn) = each((2, 3), (2, 10), (3, 0), (3, 9), (3, 28), (1, 28))
+  elsewhere = save_of(week_at(number, turn), best_cloud: 40)
+  tab.store(:local, storage_key, elsewhere, is_heard: false)
+  tab.click(control)
+  wait(2s)
+  expect saved_text(tab) == elsewhere
+  expect panels(tab) == turn
+}
+
+test "each control changes the week that the player was looking at" {
+  (change, number, turn) =
+    each((Action.roll, 2, 10), (:restart, 2, 0), (:next_week, 3, 0), (:link, 7, 0))
+  (tab, control) = change.begin()
+  tab.click(control)
+  wait(2s)
+  expect saved_week(tab).number == number and saved_week(tab).turn() == turn
+}
+
+// Damaged saves
 
 const three_moves = `{"errand":"fern","throw":{"cherry":2}},{"errand":"tea","throw":{"cherry":5}},`
   + `{"errand":"jar","throw":{"cherry":1}}`
@@ -70,6 +172,19 @@ test "week 0 keeps only its smallest cloud, and text that can't be read keeps no
   tab.reload()
   expect notices(tab) == [] and panels(tab) == 1 and put_aside(tab) == text
   expect saved_week(tab).number == 1 and stored_game(tab).best_cloud == best_cloud
+}
+
+test "a damaged save with nothing else to keep starts its week afresh, with no driest week" {
+  (text, number) = each(
+    (`{"week":1,"moves":[{"err`, 1),
+    (`{"week":-5,"moves":[]}`, 1),
+    (`{"week":3,"moves":[],"best_cloud":-4}`, 3),
+  )
+  tab = open_save(text)
+  roll(tab)
+  expect faces_left(tab, :cherry).size == 5
+  expect tab.texts(css(".so-far")) == ["in week {number}, the cloud has shrunk by 1%."]
+  expect stored_game(tab).best_cloud is none
 }
 
 test "a second damaged text is put aside too, and doesn't replace the first" {
@@ -221,18 +336,4 @@ test "a frozen tab doesn't put its rescued week over a newer save" {
   tab.store(:local, storage_key, newer, is_heard: false)
   sulk(tab)
   expect saved_text(tab) == newer and notices(tab) == [] and panels(tab) == 0
-}
-
-test "in any window, scrolled or not, the notice is in sight and clear of the controls" {
-  set_time_limit(120s)
-  (width, height) = each((360, 640), (844, 390), (1280, 720))
-  tab = open_save(damaged)
-  tab.resize(width, height)
-  for control in ["h1", "#roll", "#errand-dentist"] {
-    if control != "h1" { tab.focus(css(control)) }
-    expect overhang(tab, css("#damage-notice"), width, height) <= 0.0
-    expect not tab.bounding_box(css("#damage-notice")).overlaps(tab.bounding_box(css(control)))
-  }
-
-  expect not tab.overflows_horizontally(css("html"))
 }

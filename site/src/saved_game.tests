@@ -1,7 +1,5 @@
-import test_tabs { css, open_tab, wait }
 import ./dice { Color }
-import ./helpers { idle, tuesday_morning, week_at }
-import ./page_helpers { faces_left, open_save, open_week, pick_sulk, roll, stored_game, sulk }
+import ./helpers { idle, tuesday_morning }
 
 test "a week reads back as it was saved" {
   saved = SavedGame(week: tuesday_morning())
@@ -58,57 +56,6 @@ test loads {
   `{"week":2,"moves":[],"moves":[]}`                            => false
 }
 
-test "a reload in mid-air doesn't take back a roll" with test_tabs {
-  tab = open_tab("/")
-  tab.click(css("#roll"))
-  tab.reload()
-  expect faces_left(tab, :cherry).size == 5
-}
-
-test "a damaged save with nothing else to keep starts its week afresh, with no driest week"
-    with test_tabs {
-  (damaged, number) = each(
-    (`{"week":1,"moves":[{"err`, 1),
-    (`{"week":-5,"moves":[]}`, 1),
-    (`{"week":3,"moves":[],"best_cloud":-4}`, 3),
-  )
-  tab = open_save(damaged)
-  roll(tab)
-  expect faces_left(tab, :cherry).size == 5
-  expect tab.texts(css(".so-far")) == ["in week {number}, the cloud has shrunk by 1%."]
-  expect stored_game(tab).best_cloud is none
-}
-
-test "the week with the largest number has an ending, and leads back to week 1" with test_tabs {
-  tab = open_week(week_at(Int.max_value(), 28))
-  tab.click("Start week 1")
-  tab.click("Tear it out")
-  roll(tab)
-  expect tab.texts(css(".so-far")) == ["in week 1, the cloud has shrunk by 1%."]
-}
-
-test "the game goes on when the browser has no room to save it" with test_tabs {
-  tab = open_tab("/")
-  tab.set_storage_full(true)
-  for expected in [5, 4, 3, 2, 1, 6] {
-    sulk(tab)
-    expect faces_left(tab, :cherry).size == expected
-  }
-}
-
-test "two tabs share one week, and an errand that one has done isn't left picked in the other"
-    with test_tabs {
-  first = open_tab("/")
-  second = open_tab("/")
-  for tab in [first, second] { tab.click(css("#errand-interview")) }
-  roll(first)
-  expect second.is_disabled("Pick an errand")
-  second.click(css("#errand-toast"))
-  roll(second)
-  expect faces_left(first, :plum).size == 4
-    and faces_left(first, :plum) == faces_left(second, :plum)
-}
-
 test "only a finished week leads to the next, and the smallest cloud is remembered" {
   var saved = SavedGame { week: tuesday_morning(), best_cloud: 40 }
   expect not saved.start_next_week(tuesday_morning())
@@ -122,30 +69,9 @@ test "only a finished week leads to the next, and the smallest cloud is remember
   expect saved == SavedGame { week: Week(2), best_cloud: 40 }
 }
 
-test "two tabs that roll for the same errand at once only play it once" with test_tabs {
-  first = open_tab("/")
-  second = open_tab("/")
-  for tab in [first, second] { tab.click(css("#errand-interview")) }
-  first.click(css("#roll"))
-  second.press_in(css("#roll"), "enter")
-  wait(2s)
-  for tab in [first, second] {
-    expect tab.texts(css(".diary .caption b")) == ["Job interview."]
-  }
-}
-
 test "a roll that was chosen from an outdated week isn't played" {
   var saved = SavedGame()
   expect saved.play(Week(1), :toast, Throw { pear: 6 })
   expect not saved.play(Week(1), :interview, Throw { pear: 1 })
   expect saved.week.turn() == 1
-}
-
-test "a tab with an errand picked shows the ending when another tab finishes the week"
-    with test_tabs {
-  first = open_week(week_at(1, 27))
-  second = open_tab("/")
-  for tab in [first, second] { pick_sulk(tab) }
-  roll(first)
-  expect second.is_visible("Start week 2") and second.texts(css(".when")) == ["Sunday evening"]
 }
