@@ -3,7 +3,7 @@ import ./helpers {
   drained_dice, fives_and_sixes, hopeless_interview, sour_dice, sure_interview, tuesday_morning,
   uneven_dice, week_after,
 }
-import ./page_helpers { open_phone, open_week, overhang }
+import ./page_helpers { faces_left, open_phone, open_week, overhang }
 
 with test_tabs
 
@@ -12,6 +12,41 @@ const ready = "Ready: draining won't help"
 // An errand's chance with the dice in the hand, and what it says about draining.
 fn outlook(tab: BrowserTab, errand: Str) -> List<Text> {
   tab.texts(css("#errand-{errand} .chance")) + tab.texts(css("#errand-{errand} .outlook"))
+}
+
+test "Monday starts with toast, and the chances are those of ordinary dice" {
+  tab = open_tab("/")
+  expect tab.texts(css(".errand .title"))
+    == ["See the dentist", "Job interview", "Make toast", "Lose at chess"]
+
+  // Of 216 throws, 181 reach 8, 56 reach 13, all reach 3, and 10 stay under 6.
+  expect tab.texts(css(".chance")) == ["84%", "26%", "100%", "5%"]
+  expect tab.texts(css(".errand .tag")) == ["5 turns left", "7 turns left"]
+  expect tab.texts(css("#errand-interview .terms"))
+    == ["Roll 13 or more. Cloud −18, or +10 if it flops."]
+  expect tab.texts(css("#roll")) == ["Roll: Make toast"]
+}
+
+test "the chances follow the dice in the hand" {
+  tab = open_tab("/")
+  tab.click(css("#die-pear"))
+  expect tab.texts(css(".chance")) == ["42%", "0%", "97%", "28%"]
+  expect tab.texts(css(".all-three")) == ["all 3: 84%", "all 3: 26%"]
+  expect tab.texts(css(".forecast")) == ["97%: 3 or more in 35 of 36 throws"]
+}
+
+test "every chance is counted from just the faces that are drawn" {
+  tab = open_week(tuesday_morning())
+  tab.click(css("#die-plum"))
+  expect faces_left(tab, :cherry) == [5, 6] and faces_left(tab, :pear) == [1, 2, 6]
+  expect tab.texts(css(".die .tag")) == ["Sweet", "Sour", "Full"]
+  expect tab.texts(css(".refill")) == ["Refills in 2 rolls", "Refills in 3 rolls"]
+
+  // The totals are 6, 7, 7, 8, 11 and 12. The goals are 8, 13, 10, 12 and 3 or more, and 6 or less.
+  expect tab.texts(css(".chance")) == ["50%", "0%", "33%", "17%", "100%", "17%"]
+
+  // Plum then takes those totals to 13 in 0, 1, 1, 2, 5 and 6 ways, which is 15 of 36.
+  expect tab.texts(css("#errand-interview .all-three")) == ["all 3: 42%"]
 }
 
 test "an appointment's turns left have its deadline as a tooltip" {

@@ -30,6 +30,13 @@ pub fn open_week(week: Week, best_cloud: CloudSize? = none) -> BrowserTab {
   open_save(save_of(week, best_cloud: best_cloud))
 }
 
+// Opens the page partway through a week, and presses Hint.
+pub fn open_hinted(week: Week) -> BrowserTab {
+  tab = open_week(week)
+  tab.click("Hint")
+  tab
+}
+
 // The device is set up before the page loads. Without `is_touch`, it's a small window with a mouse.
 pub fn open_phone(
   address: Str,
@@ -78,6 +85,8 @@ pub fn sulk(tab: BrowserTab) {
 pub fn picks(tab: BrowserTab) -> List<Text> {
   tab.texts(css(".errand[aria-pressed=true] .title, .die[aria-pressed=true] strong"))
 }
+
+pub fn hint_text(tab: BrowserTab) -> Text { tab.texts(css("#hint-sentence")).join("") }
 
 // The faces that are drawn as still being on a die.
 pub fn faces_left(tab: BrowserTab, color: Color) -> List<Face> {

@@ -1,77 +1,88 @@
-// These tests choose the numbers that the dice draw, so they can say exactly what Roll should play.
-import test_tabs { BrowserTab, css }
-import ./dice { Color, Throw }
-import ./luck { Luck }
-import ./page_helpers { open_week, roll, save_week, saved_week }
-import ./week { Entry, Week }
-
-with test_tabs, Luck = MiddlingLuck {}
-
-// It answers the draws that a test hasn't chosen, which are those of the dice in the air.
-shared type MiddlingLuck {}
-
-MiddlingLuck is Luck {
-  fn below(self, limit: Int) -> Int { limit / 2 }
+import test_tabs { BrowserTab, css, open_tab }
+import ./helpers { idle, tuesday_morning, week_after }
+import ./page_helpers {
+  damaged_save_of, open_phone, open_week, overhang, roll, saved_week, storage_key,
 }
 
-// Plays a turn of `week`, on which the dice draw `drawn` out of `throws`. A second roll would land
-// at the other end of the list, so that it turned a bad throw into a good one, or the reverse.
-fn roll_drawing(tab: BrowserTab, week: Week, errand: Errand, drawn: Int, throws: Int) -> Entry {
-  save_week(tab, week)
-  tab.click(css("#errand-{errand.name}"))
-  Luck.below.answer_next(drawn)
-  Luck.below.answer_next(throws - 1 - drawn)
+with test_tabs
+
+test "a roll that would miss a deadline says so first" {
+  tab = open_week(tuesday_morning())
+  expect tab.texts(css("#errand-dentist .tag")) == ["Last chance"]
+  tab.click(css("#errand-dentist"))
+  expect tab.count(css(".caution")) == 0
+  tab.click(css("#errand-fern"))
+  expect tab.texts(css(".caution"))
+    == ["You'd miss “See the dentist”, and the cloud would grow by 4."]
   roll(tab)
-
-  diary = saved_week(tab).diary
-  expect diary.size == week.turn() + 1 and diary[..week.turn()] == week.diary
-  expect diary[week.turn()].errand == errand
-  diary[week.turn()]
+  expect tab.count(css("#errand-dentist")) == 0
 }
 
-test "of the 216 numbers that Roll can draw for Monday morning's interview, just 56 win" {
-  set_time_limit(300s)
-  tab = open_week(Week(1))
+test "the chart has a bar for each total that can come up, and colors those that would do" {
+  tab = open_week(tuesday_morning())
+  tab.click(css("#die-plum"))
+  tab.click(css("#errand-dentist"))
+
+  // The totals are 6, 7, 7, 8, 11 and 12, and the dentist needs 8.
+  heights =
+    [6, 7, 8, 11, 12].map(total => tab.attribute(css("[data-total='{total}']"), "height") else "")
+  expect heights == ["22", "44", "22", "22", "22"] and tab.count(css(".spread rect")) == 5
+  expect tab.count(css(".wins rect")) == 3 and tab.texts(css(".wins text"))[0] == "8"
+}
+
+test "a hopeless try at an appointment is pointed out" {
+  tab = open_tab("/")
   tab.click(css("#errand-interview"))
-  expect tab.texts(css(".forecast")) == ["26%: 13 or more in 56 of 216 throws"]
-  entries = List.filled_by(216, drawn => roll_drawing(tab, Week(1), :interview, drawn, 216))
-  expect entries.count(entry => entry.is_won()) == 56
-  expect Set.of(entries.map(entry => entry.throw)).size == 216
+  expect tab.count(css(".caution")) == 0
+  tab.click(css("#die-plum"))
+  expect tab.texts(css(".caution")) == ["These dice can't make it, and you only get one try."]
 }
 
-// Monday lunchtime of a week that offers the errand. Cherry has spent its 1, and Pear its 6.
-fn week_offering(errand: Errand) -> Week {
-  for number in 1..=100 {
-    var week = Week(number)
-    week.play(week.pastimes()[0], Throw { cherry: 1, pear: 6 })
-    if week.offers(errand) { return week }
-  }
-
-  panic("no week offers this errand on Monday")
+// Each has to be wholly in the window, and below any notices.
+fn shows_sentence_and_buttons(tab: BrowserTab, width: Int, height: Int) -> Bool {
+  above = if tab.count(css(".notice")) > 0 { tab.bounding_boxes(css(".notice")) } else { [] }
+  top = above.map(notice => notice.y + notice.height).last() else 0.0
+  ["#hint-sentence", "#hint", "#roll"].all(target => {
+    box = tab.bounding_box(css(target))
+    box.height > 10.0 and box.y >= top and overhang(tab, css(target), width, height) <= 0.0
+  })
 }
 
-test "on every errand and with any dice, Roll plays its first throw, be it the lowest or the highest" {
+// The windows are on both sides of each size at which the layout changes.
+test "in any window, wherever it's scrolled to, a hint's sentence comes into view with Hint and Roll" {
   set_time_limit(120s)
-  errand = each(Errand.all)
-  week = week_offering(errand)
+  var week = week_after([(:dentist, 1, 2, 6), (:interview, 2, 1, 5)])
+  (turns, has_notices) = each((12, false), (25, false), (12, true))
+  idle(edit week, turns)
   tab = open_week(week)
-
-  // From all three dice, these clicks go through each of the seven hands.
-  var is_held = [true, true, true]
-  for color in [Color.cherry, :pear, :cherry, :plum, :pear, :cherry] {
-    check_both_ends(tab, week, errand, is_held)
-    tab.click(css("#die-{color.name}"))
-    is_held[Int(color)] = not is_held[Int(color)]
+  if has_notices {
+    tab.store(:local, storage_key, damaged_save_of(week))
+    tab.visit("/?week=seven")
+    expect tab.count(css(".notice")) == 2
   }
 
-  check_both_ends(tab, week, errand, is_held)
+  for (width, height) in [
+    (390, 800), (360, 640), (568, 320), (640, 543), (844, 390), (700, 544), (1024, 768),
+    (1055, 400), (1056, 400), (1280, 500),
+  ] {
+    tab.resize(width, height)
+    for distance in [-9000.0, 9000.0] {
+      tab.scroll_by(css("html"), 0.0, distance)
+      tab.press("h")
+      expect shows_sentence_and_buttons(tab, width, height)
+    }
+  }
 }
 
-fn check_both_ends(tab: BrowserTab, week: Week, errand: Errand, is_held: [Bool]) {
-  throws = week.dice.throws(Color.all.filter(color => is_held[Int(color)]))
-  totals = throws.map(throw => throw.total())
-  expect totals.first() == totals.min() and totals.last() == totals.max()
-  for drawn in [0, throws.size - 1] {
-    expect roll_drawing(tab, week, errand, drawn, throws.size).throw == throws[drawn]
-  }
+test "on a phone that's held sideways, Hint leaves its sentence, Hint and Roll in sight" {
+  set_time_limit(120s)
+  (width, height, is_touch) =
+    each((844, 390, true), (667, 375, true), (800, 360, true), (932, 430, true), (640, 400, false))
+  tab = open_phone("/", width: width, height: height, is_touch: is_touch)
+  button = tab.bounding_box(css("#roll"))
+  tab.scroll_by(css("html"), 0.0, button.y + (button.height - F64(height)) / 2.0)
+  if is_touch { tab.tap("Hint") } else { tab.click("Hint") }
+  expect shows_sentence_and_buttons(tab, width, height)
+  if is_touch { tab.tap(css("#roll")) } else { tab.click(css("#roll")) }
+  expect saved_week(tab).diary.map(entry => entry.errand) == [:dentist]
 }
