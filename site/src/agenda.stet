@@ -7,6 +7,10 @@ import ./pairs { has_no_repeats }
 // An errand that can be tried once, on any turn from `opens` to `due`, including both.
 pub data Appointment { key errand: Errand, opens: Turn, due: Turn } where opens <= due
 
+// A turn rolls a die at most once, and the appointment itself takes a turn. So these are the turns
+// on which a die can be drained before it, from `turn` on.
+pub fn Appointment.spare_turns(self, turn: Int) -> Int { @due - turn }
+
 // The trifles and the sulks each come round in turn, for as long as they're wanted.
 pub type Agenda {
   pub readonly appointments: List<Appointment>,

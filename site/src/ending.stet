@@ -5,6 +5,7 @@ import widgets/toasts
 import ./calendar { day_names, turns_a_day, turns_a_week }
 import ./game
 import ./new_week { ask_to_move_on }
+import ./planner { Status }
 import ./report {
   Share, appointments_won, expected_big_deals, fates, low_faces_wasted, postcard, verdict,
 }
@@ -61,6 +62,13 @@ pub view Ending(week: Week) {
 
 fn in_tenths(tenths: Int) -> Text { "{tenths / 10}.{tenths % 10}" }
 
+// Once the week is over, whatever wasn't tried has been missed.
+table result_text(status: Status) -> Str {
+  :won(_)  => "Won"
+  :lost(_) => "Flopped"
+  else     => "Missed"
+}
+
 view Fates(week: Week) {
   <table class="fates" aria-label="The errands, by deadline">
     <thead>
@@ -76,8 +84,9 @@ view Fates(week: Week) {
         <tr>
           <td class.big={fate.errand.kind == :big}>{fate.errand.title}</td>
           <td>
-            <span class="tag" class.good={fate.result == :won} class.bad={fate.result != :won}>
-              {fate.result.label}
+            is_won = fate.status is :won(_)
+            <span class="tag" class.good={is_won} class.bad={not is_won}>
+              {result_text(fate.status)}
             </span>
           </td>
           <td class="number">

@@ -4,7 +4,7 @@ import ./dice { Color, Dice, Throw }
 import ./die { Die }
 import ./draining { is_worth_draining, worth_draining }
 import ./errands { Errand }
-import ./planner { next_due, spare_turns }
+import ./planner { next_due }
 import ./week { Week }
 
 // `drain` and `pass` have the appointment that's being waited for.
@@ -41,7 +41,7 @@ pub fn hint_for(week: Week) -> Hint? {
     return Hint { errand: next.errand, hand: Color.all, reason: :ready }
   }
 
-  to_drain = worth_draining(week.dice, spare_turns(week, next))
+  to_drain = worth_draining(week.dice, next.spare_turns(week.turn()))
   if not to_drain.is_empty() {
     return Hint { errand: best_pastime(week, to_drain), hand: to_drain, reason: :drain(next) }
   }

@@ -4,10 +4,6 @@ import ./dice { Color }
 import ./die { Die }
 import ./week { Week }
 
-// A turn rolls a die at most once, and the appointment itself takes a turn. So these are the turns
-// on which a die can be drained before it.
-pub fn spare_turns(week: Week, appointment: Appointment) -> Int { appointment.due - week.turn() }
-
 // A die is full at the end of each round of six rolls.
 spec fn is_full_after(die: Die, more_rolls: Int) -> Bool { (die.rolls.size + more_rolls) % 6 == 0 }
 
@@ -61,7 +57,7 @@ pub fn warnings(week: Week) -> List<Warning> {
   pending(week)
     .map(appointment => Warning {
       appointment,
-      stuck: stuck_dice(week, spare_turns(week, appointment)),
+      stuck: stuck_dice(week, appointment.spare_turns(week.turn())),
     })
     .filter(warning => not warning.stuck.is_empty())
 }

@@ -132,7 +132,7 @@ view Tip() {
 }
 
 view WarningLine(warning: Warning) {
-  live spare = planner.spare_turns(game.week, warning.appointment)
+  live spare = warning.appointment.spare_turns(game.week.turn())
 
   <li class="shortfall">
     <span>

@@ -5,6 +5,7 @@ import ./draining { chance_if_better }
 import ./errands { Errand, Kind }
 import ./link { link_to }
 import ./odds { Odds }
+import ./planner { Status }
 import ./week { Entry, Week }
 import ./words { shrinkage }
 
@@ -48,27 +49,23 @@ fn sum_in_tenths(chances: [Odds]) -> Int {
   (20 * wins + throws) / (2 * throws)
 }
 
-pub table Result | label: Str {
-  won            | "Won"
-  flopped        | "Flopped"
-  missed         | "Missed"
-}
-
 // What became of an appointment. `chance` is the percent that was taken, and `drained_chance` the
 // one that it showed then, if it was rushed.
-pub data Fate { errand: Errand, result: Result, chance: Int? = none, drained_chance: Int? = none }
+pub data Fate { errand: Errand, status: Status, chance: Int? = none, drained_chance: Int? = none }
 
 // The appointments of a finished week, by deadline.
 pub fn fates(week: Week) -> List<Fate> {
   claim result.size == week.agenda.appointments.size
   claim every at, it in week.agenda.appointments {
     fate = result[at]
+    was_tried = any entry in week.diary { entry.errand == it.errand }
     fate.errand == it.errand
-      and (fate.result == :missed) == (every entry in week.diary { entry.errand != it.errand })
-      and (fate.result != :missed or fate.chance is none and fate.drained_chance is none)
+      and (fate.status is :won(_) | :lost(_)) == was_tried
+      and (was_tried or fate.chance is none and fate.drained_chance is none)
+      and (was_tried or fate.status == :missed or not week.is_over())
       and every turn, entry in week.diary {
         if entry.errand == it.errand {
-          (fate.result == :won) == entry.is_won()
+          (fate.status is :won(_)) == entry.is_won()
             and fate.chance == entry.odds.percent()
             and fate.drained_chance
               == chance_if_better(it.errand.goal, week.dice_before(turn), it.due - turn)
@@ -81,14 +78,19 @@ pub fn fates(week: Week) -> List<Fate> {
 
 fn fate_of(week: Week, appointment: Appointment) -> Fate {
   errand = appointment.errand
-  turn = week.diary.find_where(it => it.errand == errand)
-    else return Fate { errand, result: :missed }
-  entry = week.diary[turn]
-  Fate {
-    errand,
-    result: if entry.is_won() { :won } else { :flopped },
-    chance: entry.odds.percent(),
-    drained_chance: chance_if_better(errand.goal, week.dice_before(turn), appointment.due - turn),
+  status = planner.status(week, appointment)
+  match status {
+    :won(turn) | :lost(turn) => Fate {
+      errand,
+      status,
+      chance: week.diary[turn].odds.percent(),
+      drained_chance: chance_if_better(
+        errand.goal,
+        week.dice_before(turn),
+        appointment.spare_turns(turn),
+      ),
+    }
+    else => Fate { errand, status }
   }
 }
 

@@ -161,7 +161,7 @@ pub fn Week.drained_chance(self, errand: Errand) -> Int? {
   claim result is none or any it in @open_appointments() { it.errand == errand }
 
   appointment = try @open_appointments().first_where(it => it.errand == errand)
-  chance_if_better(errand.goal, @dice, appointment.due - @turn())
+  chance_if_better(errand.goal, @dice, appointment.spare_turns(@turn()))
 }
 
 // Whether it's an open appointment that can be won now, and that draining won't help.
