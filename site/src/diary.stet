@@ -55,7 +55,7 @@ view Epilogue(cloud: Int) {
     <Panel
       place={:park}
       hour={:lunchtime}
-      outcome={if cloud <= 65 { :won } else { :pending }}
+      outcome={if verdict(cloud).is_good_news { :won } else { :pending }}
       cloud={cloud}
       label="The end, under a cloud of {cloud}%"
     >

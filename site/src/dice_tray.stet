@@ -16,7 +16,7 @@ pub view DiceTray() {
 }
 
 table flavor_text(flavor: Flavor) -> Str {
-  :fresh    => "Full"
+  :full     => "Full"
   :sour     => "Sour"
   :middling => "So-so"
   :sweet    => "Sweet"

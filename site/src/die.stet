@@ -47,14 +47,14 @@ pub fn Die.spend(edit self, face: Face) {
 
 // An ordinary die averages three and a half. A sour one is worse than that, and a sweet one
 // averages at least four. That doesn't say which are worth draining.
-pub type Flavor = fresh | sour | middling | sweet
+pub type Flavor = full | sour | middling | sweet
 
 pub fn Die.flavor(self) -> Flavor {
-  claim (result == :fresh) == (@left.size == 6)
+  claim (result == :full) == (@left.size == 6)
   claim (result == :sour) == (@left.size < 6 and 10 * @left.sum() < 35 * @left.size)
   claim (result == :sweet) == (@left.size < 6 and @left.sum() / @left.size >= 4)
 
-  if @is_full() { return :fresh }
+  if @is_full() { return :full }
   if 2 * @left.sum() < 7 * @left.size { return :sour }
   if @left.sum() >= 4 * @left.size { :sweet } else { :middling }
 }

@@ -21,7 +21,7 @@ test "every round of six shows all six faces" (picks: [u8; 18]) {
 }
 
 test "a die is sweet once its low faces have gone, and sour once its high ones have" {
-  expect after([]).flavor() == :fresh
+  expect after([]).flavor() == :full
   expect after([1]).flavor() == :sweet
   expect after([2]).flavor() == :middling
   expect after([4]).flavor() == :sour

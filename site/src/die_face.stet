@@ -1,4 +1,4 @@
-// One side of a die. It takes its color from the class of an element round it.
+// One side of a die. It takes its color from the `data-die` of an element round it.
 import ./die { Face }
 
 // The pips' places on a grid of three by three, counted across and then down.

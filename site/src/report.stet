@@ -9,18 +9,19 @@ import ./planner { Status }
 import ./week { Entry, Week }
 import ./words { shrinkage }
 
-pub data Verdict { title: Text, remark: Text }
+// If it's good news, the sulker cheers in the diary's last picture.
+pub data Verdict { title: Text, is_good_news: Bool, remark: Text }
 
 pub fn verdict(cloud: Int) -> Verdict {
-  (title, remark) = match cloud {
-    ..=10 => ("Clear skies", "It could live in a teacup now. I think I might miss it.")
-    11..=35 => ("Sunny intervals", "One of my shoulders is dry. I keep touching it.")
-    36..=65 => ("Scattered showers", "It looked at me today with something like respect.")
-    66..=99 => ("Persistent drizzle", "Smaller, if you squint. Next week, more toast.")
-    else => ("Severe weather", "It has been given a name on the evening news.")
+  (title, is_good_news, remark) = match cloud {
+    ..=10 => ("Clear skies", true, "It could live in a teacup now. I think I might miss it.")
+    11..=35 => ("Sunny intervals", true, "One of my shoulders is dry. I keep touching it.")
+    36..=65 => ("Scattered showers", true, "It looked at me today with something like respect.")
+    66..=99 => ("Persistent drizzle", false, "Smaller, if you squint. Next week, more toast.")
+    else => ("Severe weather", false, "It has been given a name on the evening news.")
   }
 
-  Verdict { title, remark }
+  Verdict { title, is_good_news, remark }
 }
 
 pub data Share { part: Int, whole: Int }
