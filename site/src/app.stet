@@ -36,14 +36,16 @@ claim never uses Week.play except [SavedGame.play, SavedGame.from_stand_in, resc
 claim never uses Cup.lift except [save.store_change]
 
 // A diary is only torn out once the player has said yes.
-claim before SavedGame.restart_week(_, _) { dialog.confirm returned true }
-claim before SavedGame.start_next_week(_, _) { dialog.confirm returned true }
-
 claim before save.store_change(seen, change) {
   change is :play(_, _)
     or (change is :start_week(_) and seen.diary.is_empty())
     or dialog.confirm returned true
 }
+
+// That claim only sees which change is asked for. These two see what's then done, so they would
+// also catch code inside `store_change` or `store_rescue` that tore out a diary unasked.
+claim before SavedGame.restart_week(_, _) { dialog.confirm returned true }
+claim before SavedGame.start_next_week(_, _) { dialog.confirm returned true }
 
 // The only way to choose a week is by a link, and then it's the one that the link names.
 claim before save.store_change(_, change) {
