@@ -23,6 +23,11 @@
   --font-sans: ui-rounded, "Nunito", "Trebuchet MS", "Liberation Sans", sans-serif;
   --font-heading: var(--font-sans);
   --font-story: Georgia, "Liberation Serif", serif;
+
+  /* What lies over what. A notice covers the rest of the page, but never Hint or Roll. */
+  --layer-raised: 1;
+  --layer-notices: 2;
+  --layer-controls: 3;
 }
 
 html { background: var(--paper) }

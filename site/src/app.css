@@ -25,7 +25,7 @@ main {
   .throwing {
     position: sticky;
     bottom: 0;
-    z-index: 3;
+    z-index: var(--layer-controls);
     grid-column: 1 / -1;
     gap: 0.5rem;
     margin-inline: -0.75rem;

@@ -14,7 +14,7 @@ pub view Masthead() {
 
   <header>
     <h1 id="title"><Lettering/></h1>
-    <p>
+    <p class="tagline">
       "Each face comes up only once until all six are spent. So waste your bad rolls on toast, and shrink that cloud by Sunday."
     </p>
     <div class="tools">

@@ -26,7 +26,7 @@ pub view Notices() {
       </Notice>
     }
     if shows(:broken_link) {
-      <Notice id="link-notice" on.dismiss={dismiss(:broken_link)}>
+      <Notice id="link-notice" class="compact" on.dismiss={dismiss(:broken_link)}>
         <p role="alert"><b>"That link is broken."</b></p>
       </Notice>
     }
@@ -42,11 +42,15 @@ pub view Notices() {
   </div>
 }
 
-// Stet wraps this in an alert.
+// Stet wraps this in an alert. That a save failed takes two lines on a phone, which is more than a
+// compact notice has room for.
 view StetNotice(notice: notices.Notice) {
-  <Notice class="from-stet" on.dismiss={notice.choose(:dismiss)}><p>{notice.text}</p></Notice>
+  <Notice class="compact replaces-tagline" on.dismiss={notice.choose(:dismiss)}>
+    <p>{notice.text}</p>
+  </Notice>
 }
 
+// One that may greet a first visit has the class `compact`, which makes it smaller on a phone.
 view Notice(children: view(), on.dismiss, ...div) {
   <div class="notice" ...>
     <Icon name={icons.triangle_alert}/>

@@ -28,7 +28,7 @@
 
 .bars {
   position: relative;
-  z-index: 1;
+  z-index: var(--layer-raised);
   display: grid;
   grid-template-columns: repeat(28, minmax(0, 1fr));
   grid-auto-flow: dense;

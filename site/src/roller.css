@@ -1,7 +1,7 @@
 .roller { display: grid; gap: 0.4rem }
 
 /* They pass over the notices, and not under them, as they scroll by the top of the window. */
-.buttons { z-index: 3; display: grid; grid-template-columns: auto minmax(0, 1fr); gap: 0.6rem }
+.buttons { z-index: var(--layer-controls); display: grid; grid-template-columns: auto minmax(0, 1fr); gap: 0.6rem }
 #hint { display: flex; align-items: center; gap: 0.3rem; padding: 0 0.7rem; font-weight: 800 }
 
 #roll {

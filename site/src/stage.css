@@ -11,7 +11,7 @@
   position: absolute;
   top: -0.6rem;
   left: -0.6rem;
-  z-index: 1;
+  z-index: var(--layer-raised);
   padding: 0.1rem 0.6rem;
   border: var(--outline);
   background: var(--sunlight);
