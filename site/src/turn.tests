@@ -1,9 +1,10 @@
 import test_tabs { BrowserTab, css, open_tab }
 import ./dice { Color, Throw }
+import ./die { all_faces }
 import ./errands { Errand }
 import ./helpers { tuesday_morning }
 import ./luck { Luck }
-import ./page_helpers { open_week, roll, save_week, saved_week }
+import ./page_helpers { faces_left, open_week, picks, roll, save_week, saved_week }
 import ./week { Entry, Week }
 
 with test_tabs
@@ -81,6 +82,21 @@ fn roll_drawing(tab: BrowserTab, week: Week, errand: Errand, drawn: Int, throws:
   expect diary.size == week.turn() + 1 and diary[..week.turn()] == week.diary
   expect diary[week.turn()].errand == errand
   diary[week.turn()]
+}
+
+test "the first turn in README.md goes as it says" with Luck = MiddlingLuck {} {
+  (drawn, face, chance) = each((0, 1, "42%"), (215, 6, "8%"))
+  tab = open_tab("/")
+  expect tab.texts(css("#errand-interview .chance, #errand-toast .chance")) == ["26%", "100%"]
+  expect picks(tab) == ["Make toast", "Cherry", "Pear", "Plum"]
+  Luck.below.answer_next(drawn)
+  roll(tab)
+  expect tab.texts(css(".meter")) == ["Cloud: 99%"]
+  for color in Color.all {
+    expect faces_left(tab, color) == all_faces.filter(it => it != face)
+  }
+
+  expect tab.texts(css("#errand-interview .chance")) == [chance]
 }
 
 test "of the 216 numbers that Roll can draw for Monday morning's interview, just 56 win"
