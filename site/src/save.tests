@@ -118,15 +118,15 @@ const dentist = `{"errand":"dentist","throw":{"pear":6}}`
 
 const three_kept = "Your save was damaged. This is week 7, and 3 turns were kept."
 
-fn save_text(week: Int = 7, moves: Str = three_moves, best_cloud: Int = 12) -> Text {
+fn save_with(week: Int = 7, moves: Str = three_moves, best_cloud: Int = 12) -> Text {
   "\{\"week\":{week},\"moves\":[{moves}],\"best_cloud\":{best_cloud}}"
 }
 
-const damaged = save_text(moves: "{three_moves},{repeated_face},{dentist}")
+const damaged = save_with(moves: "{three_moves},{repeated_face},{dentist}")
 
 test "a first visit and a good save get no notice" {
   expect notices(open_tab("/")) == []
-  tab = open_save(save_text())
+  tab = open_save(save_with())
   expect notices(tab) == [] and panels(tab) == 3
   sulk(tab)
   expect stored_game(tab).best_cloud == 12 and put_aside(tab) is none
@@ -138,7 +138,7 @@ test "a save with a bad fourth move keeps three, and says so until the game next
     `{"errand":"socks","throw":{"cherry":7}}`,
     `{"errand":"juggling","throw":{"cherry":3}}`,
   )
-  text = save_text(moves: "{three_moves},{fourth},{dentist}")
+  text = save_with(moves: "{three_moves},{fourth},{dentist}")
   tab = open_save(text)
   expect notices(tab) == [three_kept] and panels(tab) == 3
   expect tab.texts(css(".blank")) == ["evening"] and tab.texts(css(".meter")) == ["Cloud: 101%"]
@@ -157,14 +157,14 @@ test "a save with a bad fourth move keeps three, and says so until the game next
 }
 
 test "a negative smallest cloud is forgotten, and the turns are kept" {
-  tab = open_save(save_text(best_cloud: -4))
+  tab = open_save(save_with(best_cloud: -4))
   expect notices(tab) == [three_kept] and panels(tab) == 3
   sulk(tab)
   expect saved_week(tab).turn() == 4 and stored_game(tab).best_cloud is none
 }
 
 test "week 0 keeps only its smallest cloud, and text that can't be read keeps nothing" {
-  (text, best_cloud) = each((save_text(week: 0), some(12)), (`{"week":7,"mov`, none), ("", none))
+  (text, best_cloud) = each((save_with(week: 0), some(12)), (`{"week":7,"mov`, none), ("", none))
   tab = open_save(text)
   expect notices(tab) == ["Your save was damaged. This is week 1, and no turn was kept."]
   expect panels(tab) == 0
@@ -201,7 +201,7 @@ test "a second damaged text is put aside too, and doesn't replace the first" {
 const won_dentist = `{"errand":"dentist","throw":{"cherry":1,"pear":2,"plum":6}}`
 
 test "a move with a misspelled die isn't kept, and the page says so" {
-  text = save_text(week: 1, moves: won_dentist.replace("plum", "plun"))
+  text = save_with(week: 1, moves: won_dentist.replace("plum", "plun"))
   tab = open_save(text)
   expect notices(tab) == ["Your save was damaged. This is week 1, and no turn was kept."]
   expect tab.texts(css(".die .tag")) == ["Full", "Full", "Full"]
@@ -212,7 +212,7 @@ test "a move with a misspelled die isn't kept, and the page says so" {
 }
 
 test "a misspelled smallest cloud is forgotten, and the page says so" {
-  text = save_text(week: 1, moves: won_dentist).replace("best_cloud", "best_clout")
+  text = save_with(week: 1, moves: won_dentist).replace("best_cloud", "best_clout")
   tab = open_save(text)
   expect notices(tab) == ["Your save was damaged. This is week 1, and 1 turn was kept."]
   expect tab.texts(css("[data-status='went well']")) == ["Dentist"]
@@ -225,7 +225,7 @@ test "a misspelled smallest cloud is forgotten, and the page says so" {
 
 test "a move with a name too many isn't kept, though it's good without it" {
   toast = `{"errand":"toast","throw":{"cherry":2},"note":"x"}`
-  text = save_text(week: 1, moves: "{won_dentist},{toast}")
+  text = save_with(week: 1, moves: "{won_dentist},{toast}")
   tab = open_save(text)
   expect notices(tab) == ["Your save was damaged. This is week 1, and 1 turn was kept."]
   expect panels(tab) == 1 and tab.texts(css(".meter")) == ["Cloud: 94%"]
@@ -322,7 +322,7 @@ test "a save that's damaged while the page is open is rescued too, each time" {
 }
 
 test "a frozen tab doesn't save over damage until it has shown the notice" {
-  tab = open_save(each(save_text(), save_text(week: 2, moves: "")))
+  tab = open_save(each(save_with(), save_with(week: 2, moves: "")))
   tab.store(:local, storage_key, damaged, is_heard: false)
   sulk(tab)
   expect notices(tab) == [three_kept] and saved_text(tab) == damaged
@@ -332,7 +332,7 @@ test "a frozen tab doesn't save over damage until it has shown the notice" {
 
 test "a frozen tab doesn't put its rescued week over a newer save" {
   tab = open_save(damaged)
-  newer = save_text(week: 8, moves: "")
+  newer = save_with(week: 8, moves: "")
   tab.store(:local, storage_key, newer, is_heard: false)
   sulk(tab)
   expect saved_text(tab) == newer and notices(tab) == [] and panels(tab) == 0

@@ -73,7 +73,7 @@ async function openPhone(sendToBrowser, host) {
     throw new Error(`${expression} is ${found}, and not ${JSON.stringify(expected)}`);
   }
 
-  // The page comes already drawn. It's only running once its script has come, and had a frame.
+  // The page is only running once its script has come, and had a frame.
   async function load(method, params) {
     await evaluate("window.isEarlierPage = true");
     await send(method, params);
